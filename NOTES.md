@@ -1,0 +1,22 @@
+# Notes
+
+## Open questions about the spec
+
+- **When does a language support a link?** The spec only says that each language counts once. Here
+  it supports a link if one of its words covers both ends, even if that word would stay connected
+  without the link. The other reading counts just the languages that need the link.
+- **Is a word that's listed twice one word or two homonyms?** Here it's one word with the meanings
+  of both rows, so that a list may have a row for each meaning. Homonyms need different spellings,
+  such as `bank 1` and `bank 2`.
+
+## Rules that must always hold
+
+1. I can get from any meaning of a word to any other along links, without passing through a meaning
+   that the word doesn't cover.
+2. No link is spare: without any one of them, rule 1 would break for some word.
+3. A language counts once toward a link's support, however many of its words cover both ends, and a
+   link is marked exactly when one language supports it.
+4. A meaning is in the same place in every panel.
+5. A word's outline holds all of its meanings and no others.
+6. No meaning hides another, and no link runs through a meaning that isn't one of its ends.
+7. The order of my rows doesn't change the map.
