@@ -1,0 +1,72 @@
+import random
+import tasks
+
+const header = "language,word,meanings\n"
+const trees: Str = embed "../examples/trees.csv"
+
+test "languages, meanings and words are numbered in alphabetical order" {
+  expect parse("{header}German,Holz,wood; firewood\nDanish,træ,wood;tree\n") == Lexicon {
+    languages: ["Danish", "German"],
+    meanings: ["firewood", "tree", "wood"],
+    words: [
+      Word { language: 0, form: "træ", meanings: [1, 2] },
+      Word { language: 1, form: "Holz", meanings: [0, 2] },
+    ],
+  }
+}
+
+test "the same list can be written in several ways" {
+  text = each(
+    "{header}Danish,træ,tree\nDanish,træ,wood\nDanish,træ,tree",
+    "{header} Danish , træ ,wood;; tree ;wood;\n\n,,\n",
+    "\u{feff}Word,Note,Meaning,LANGUAGE\r\ntræ,\"a, b\",tree;wood,Danish\r\n",
+    "\nlanguage\tword\tmeanings\nDanish\ttræ\ttree; wood\n",
+    "language;word;meanings\nDanish;træ;\"tree; wood\"\n",
+  )
+  expect parse(text) == parse("{header}Danish,træ,tree; wood\n")
+}
+
+test "case tells words apart, but not languages or meanings" {
+  lexicon = parse("{header}Sanskrit,kAla,Time\nsanskrit,kala,time\n")
+  expect lexicon.languages == ["Sanskrit"] and lexicon.meanings == ["Time"]
+  expect lexicon.words.map(word => word.form) == ["kAla", "kala"]
+}
+
+test "an accent may be typed as one character or two" {
+  expect parse("{header}French,for\u{ea}t,a\nFrench,fore\u{302}t,b\n").words.size == 1
+}
+
+test "two languages may have the same word" {
+  expect parse("{header}Danish,ild,fire\nNorwegian,ild,fire\n").words.size == 2
+}
+
+test "what's missing is reported" {
+  expect parse("") fails Problem.missing_column("language")
+  expect parse("language,word\n") fails Problem.missing_column("meanings")
+  expect parse(header) fails Problem.no_words
+  expect parse("{header}a,b,c\n ,b,c\n") fails Problem.blank_cell(3, "language")
+  expect parse("{header}a,,c\n") fails Problem.blank_cell(2, "word")
+  expect parse("{header}a,b,; ;\n") fails Problem.blank_cell(2, "meanings")
+}
+
+test "meanings that are separated by commas aren't silently dropped" {
+  expect parse("{header}Danish,træ,tree,wood\n") fails csv.ParseError { line: 2, .. }
+}
+
+test "the order of the rows doesn't matter" (seed: u64) {
+  var rows = copy trees.lines()[1..], rng = random.new(seed)
+  rows.push("danish,Træ,TREE")
+  before = parse(header + rows.join("\n"))
+  rng.shuffle(edit rows)
+  expect parse(header + rows.join("\n")) == before
+}
+
+test "damaged input doesn't crash or hang the reader" (position: u16, new_byte: u8?) {
+  var input = copy trees.bytes
+  index = Int(position) % input.size
+  if new_byte is some(byte) { input[index] = byte } else { input.truncate(index) }
+  _ = tasks.isolated(
+    limits: tasks.Limits { cpu: :total(1s), memory: 1 << 28 },
+    () => parse(input.utf8_lossy()).words.size catch _ { 0 },
+  )
+}

@@ -1,0 +1,33 @@
+// These tests run the real main on a simulated machine.
+import server/scenarios { CommandResult, run_command, write_file }
+
+const trees: Str = embed "../examples/trees.csv"
+
+fn with_tool(scene: fn()) {
+  scenarios.run(main, autostart: false, files: [("trees.csv", trees)], scene)
+}
+
+fn refusal(exit_code: u8, message: Str) -> CommandResult {
+  CommandResult { exit_code, stderr: "meanings: {message}\n" }
+}
+
+test "the list comes from a file or from standard input" with scenarios {
+  with_tool(() => {
+    expect run_command("trees.csv") == CommandResult { stdout: "37 words\n" }
+    expect run_command("-", input: trees) == run_command("trees.csv")
+  })
+}
+
+test "a list that can't be used is refused with the reason" with scenarios {
+  with_tool(() => {
+    expect run_command("x") == refusal(2, "\"x\": no such file or folder")
+    expect run_command("-", input: "a,b\n")
+      == refusal(1, "the first row must name a column \"language\"")
+    expect run_command("-", input: "language,word,meanings\na,,c\n")
+      == refusal(1, "line 2: nothing is given under \"word\"")
+    expect run_command("-", input: "language,word,meanings\na,b,c,d\n")
+      == refusal(1, "a row has a different number of cells than the header, on line 2")
+    write_file("latin1.csv", [u8(0xe6), '\n'])
+    expect run_command("latin1.csv") == refusal(1, "the list of words isn't in UTF-8")
+  })
+}
