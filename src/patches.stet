@@ -1,0 +1,109 @@
+// Says what it is for a word's meanings to be connected, and finds the patches that they fall into.
+import ./lexicon { Meaning }
+
+part proofs/patches
+
+// Links have no direction, so make one with `between`, which puts the ends in order.
+pub data Link { low: Meaning, high: Meaning }
+
+pub Link is Ordered
+
+pub fn Link.between(a: Meaning, b: Meaning) -> Link { Link { low: min(a, b), high: max(a, b) } }
+
+// Every step of the path follows a link, and it never leaves the word's meanings.
+pub spec fn is_path(links: Set<Link>, word: [Meaning], path: [Meaning]) -> Bool {
+  path.size > 0
+    and (every i in 0..path.size { word.has(path[i]) })
+    and (every i in 1..path.size { links.has(Link.between(path[i - 1], path[i])) })
+}
+
+pub spec data Walk { path: List<Meaning> }
+
+pub spec fn leads(
+  links: Set<Link>,
+  word: [Meaning],
+  walk: Walk,
+  from: Meaning,
+  to: Meaning,
+) -> Bool {
+  is_path(links, word, walk.path) and walk.path[0] == from and walk.path[walk.path.size - 1] == to
+}
+
+pub spec fn is_joined(links: Set<Link>, word: [Meaning], from: Meaning, to: Meaning) -> Bool {
+  opaque
+  any walk: Walk { leads(links, word, walk, from, to) }
+}
+
+pub spec fn is_connected(links: Set<Link>, word: [Meaning]) -> Bool {
+  every from in word {
+    every to in word { is_joined(links, word, from, to) }
+  }
+}
+
+// For each of a word's meanings, the one that stands for its patch.
+pub type Patches = Map<Meaning, Meaning>
+
+pub fn find(links: Set<Link>, word: [Meaning]) -> Patches {
+  claim every from in word {
+    every to in word {
+      (result.get(from) == result.get(to)) == is_joined(links, word, from, to)
+    }
+  }
+
+  var patches = Patches()
+  for at, meaning in word {
+    invariant every m: Meaning { patches.has(m) == word[..at].has(m) }
+    invariant leads_to_leaders(links, word, patches)
+
+    proof joins_itself(links, word, meaning)
+    patches[meaning] = meaning
+  }
+
+  for i, a in word {
+    invariant every m: Meaning { patches.has(m) == word.has(m) }
+    invariant leads_to_leaders(links, word, patches)
+    invariant every x in 0..i {
+      every y in 0..x { agrees(links, patches, word[x], word[y]) }
+    }
+
+    for j in 0..i {
+      invariant every m: Meaning { patches.has(m) == word.has(m) }
+      invariant leads_to_leaders(links, word, patches)
+      invariant every x in 0..i {
+        every y in 0..x { agrees(links, patches, word[x], word[y]) }
+      }
+
+      invariant every y in 0..j { agrees(links, patches, a, word[y]) }
+
+      b = word[j]
+      if links.has(Link.between(a, b)) {
+        proof link_joins(links, word, a, b)
+        spec before = patches
+        merge(edit patches, a, b)
+        proof merging_keeps_leaders(links, word, before, patches, a, b)
+      }
+    }
+  }
+
+  proof patches_are_exact(links, word, patches)
+  patches
+}
+
+fn merge(edit patches: Patches, a: Meaning, b: Meaning) {
+  require patches.has(a), patches.has(b)
+  claim is_merged(old patches, patches, a, b)
+
+  kept = patches[a]
+  lost = patches[b]
+  if kept == lost { return }
+  for _, edit leader in patches {
+    if leader == lost { leader = kept }
+  }
+}
+
+pub fn is_one_patch(links: Set<Link>, word: [Meaning]) -> Bool {
+  claim result == is_connected(links, word)
+
+  patches = find(links, word)
+  word.all(meaning => patches.get(meaning) == patches.get(word[0]))
+}

@@ -1,0 +1,134 @@
+// The facts about paths that the proofs of patches and of the network rest on.
+part of patches
+
+spec fn leads_to_leaders(links: Set<Link>, word: [Meaning], patches: Patches) -> Bool {
+  every m: Meaning {
+    if patches.has(m) { is_joined(links, word, m, patches[m]) }
+  }
+}
+
+spec fn agrees(links: Set<Link>, patches: Patches, a: Meaning, b: Meaning) -> Bool {
+  if links.has(Link.between(a, b)) { patches.get(a) == patches.get(b) }
+}
+
+spec fn is_merged(before: Patches, after: Patches, a: Meaning, b: Meaning) -> Bool {
+  every m: Meaning {
+    after.get(m) == if before.get(m) == before.get(b) { before.get(a) } else { before.get(m) }
+  }
+}
+
+proof fn path_joins(links: Set<Link>, word: [Meaning], walk: Walk) {
+  require is_path(links, word, walk.path)
+  claim is_joined(links, word, walk.path[0], walk.path[walk.path.size - 1])
+}
+
+pub proof fn joins_itself(links: Set<Link>, word: [Meaning], a: Meaning) {
+  require word.has(a)
+  claim is_joined(links, word, a, a)
+
+  path_joins(links, word, Walk { path: [a] })
+}
+
+pub proof fn link_joins(links: Set<Link>, word: [Meaning], a: Meaning, b: Meaning) {
+  require word.has(a), word.has(b), links.has(Link.between(a, b))
+  claim is_joined(links, word, a, b)
+
+  path_joins(links, word, Walk { path: [a, b] })
+}
+
+pub proof fn joins_backward(links: Set<Link>, word: [Meaning], a: Meaning, b: Meaning) {
+  require is_joined(links, word, a, b)
+  claim is_joined(links, word, b, a)
+
+  prove every walk: Walk {
+    if leads(links, word, walk, a, b) { is_joined(links, word, b, a) }
+  } by {
+    path_joins(links, word, Walk { path: walk.path.reversed() })
+  }
+}
+
+proof fn joins_through(links: Set<Link>, word: [Meaning], a: Meaning, b: Meaning, c: Meaning) {
+  require is_joined(links, word, a, b), is_joined(links, word, b, c)
+  claim is_joined(links, word, a, c)
+
+  prove every first: Walk, second: Walk {
+    if leads(links, word, first, a, b) and leads(links, word, second, b, c) {
+      is_joined(links, word, a, c)
+    }
+  } by {
+    path_joins(links, word, Walk { path: first.path + second.path[1..] })
+  }
+}
+
+proof fn merging_keeps_leaders(
+  links: Set<Link>,
+  word: [Meaning],
+  before: Patches,
+  after: Patches,
+  a: Meaning,
+  b: Meaning,
+) {
+  require before.has(a), before.has(b), is_joined(links, word, a, b)
+  require leads_to_leaders(links, word, before), is_merged(before, after, a, b)
+  claim leads_to_leaders(links, word, after)
+
+  joins_backward(links, word, a, b)
+  joins_backward(links, word, b, before[b])
+  joins_through(links, word, before[b], b, a)
+  joins_through(links, word, before[b], a, before[a])
+  prove every m: Meaning {
+    if before.get(m) == before.get(b) { is_joined(links, word, m, before[a]) }
+  } by {
+    joins_through(links, word, m, before[b], before[a])
+  }
+}
+
+proof fn path_stays_in_patch(
+  links: Set<Link>,
+  word: [Meaning],
+  patches: Patches,
+  path: [Meaning],
+  steps: Int,
+) {
+  require is_path(links, word, path), 0 <= steps < path.size
+  require every a in word {
+    every b in word { agrees(links, patches, a, b) }
+  }
+
+  claim patches.get(path[0]) == patches.get(path[steps])
+
+  if steps > 0 { path_stays_in_patch(links, word, patches, path, steps - 1) }
+}
+
+proof fn patches_are_exact(links: Set<Link>, word: [Meaning], patches: Patches) {
+  require every m in word { patches.has(m) }
+  require leads_to_leaders(links, word, patches)
+  require every x in 0..word.size {
+    every y in 0..x { agrees(links, patches, word[x], word[y]) }
+  }
+
+  claim every a in word {
+    every b in word {
+      (patches.get(a) == patches.get(b)) == is_joined(links, word, a, b)
+    }
+  }
+
+  prove every a in word {
+    every b in word { agrees(links, patches, a, b) }
+  }
+
+  prove every walk: Walk {
+    if is_path(links, word, walk.path) {
+      patches.get(walk.path[0]) == patches.get(walk.path[walk.path.size - 1])
+    }
+  } by {
+    path_stays_in_patch(links, word, patches, walk.path, walk.path.size - 1)
+  }
+
+  prove every a: Meaning, b: Meaning {
+    if patches.has(a) and patches.get(a) == patches.get(b) { is_joined(links, word, a, b) }
+  } by {
+    joins_backward(links, word, b, patches[b])
+    joins_through(links, word, a, patches[a], b)
+  }
+}
