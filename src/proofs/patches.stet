@@ -132,3 +132,24 @@ proof fn patches_are_exact(links: Set<Link>, word: [Meaning], patches: Patches) 
     joins_through(links, word, a, patches[a], b)
   }
 }
+
+// Only the links between a word's own meanings matter to it, and more of them never hurt.
+pub proof fn stays_joined(before: Set<Link>, after: Set<Link>, word: [Meaning]) {
+  require every a in word {
+    every b in word {
+      if before.has(Link.between(a, b)) { after.has(Link.between(a, b)) }
+    }
+  }
+
+  claim every a: Meaning, b: Meaning {
+    if is_joined(before, word, a, b) { is_joined(after, word, a, b) }
+  }
+
+  prove every walk: Walk {
+    if is_path(before, word, walk.path) {
+      is_joined(after, word, walk.path[0], walk.path[walk.path.size - 1])
+    }
+  } by {
+    path_joins(after, word, walk)
+  }
+}

@@ -1,0 +1,75 @@
+// Infers the network: adds links greedily until every word is connected.
+import ./evidence { Candidates, cites_covering_words, covers }
+import ./lexicon { Word }
+import ./patches { Link, Patches, is_connected, is_joined }
+
+part proofs/network
+
+pub data Network { links: Set<Link>, candidates: Candidates }
+
+pub spec fn connects_all(links: Set<Link>, words: [Word]) -> Bool {
+  every word in words { is_connected(links, word.meanings) }
+}
+
+pub fn infer(words: [Word]) -> Network {
+  claim connects_all(result.links, words)
+  claim evidence.names_supporters(result.candidates, words)
+
+  candidates = evidence.gather(words)
+  ranked = rank(candidates)
+  Network { links: add_greedily(words, candidates, ranked), candidates }
+}
+
+// Puts the links with the most languages first, and the rest in the order of their meanings.
+fn rank(candidates: Candidates) -> List<Link> {
+  claim every link: Link { result.has(link) == candidates.has(link) }
+
+  candidates.keys().sorted_by(link => (-candidates[link].support(), link.low, link.high))
+}
+
+// Keeps adding the link that joins two patches in the most words, and on a tie the first in
+// `ranked`. That number, a link's gain, can only fall as other links are added. So one sweep finds
+// all the links with the best gain, and skips those whose last known gain is already too low.
+fn add_greedily(words: [Word], candidates: Candidates, ranked: [Link]) -> Set<Link> {
+  proved require cites_covering_words(candidates, words)
+  proved require every link: Link { ranked.has(link) == candidates.has(link) }
+  claim connects_all(result, words)
+  claim every link in result { ranked.has(link) and link.low < link.high }
+
+  var links = Set<Link>()
+  var found = words.map(word => patches.find(links, word.meanings))
+  var gains = ranked.map(link => candidates[link].words.size)
+  while gains.max() is some(best) and best > 0 {
+    invariant are_sound(links, words, found), are_settled(links, words, ranked, gains)
+    invariant every link in links { ranked.has(link) and link.low < link.high }
+
+    for at, link in ranked {
+      invariant are_sound(links, words, found), are_settled(links, words, ranked, gains)
+      invariant every each in links { ranked.has(each) and each.low < each.high }
+
+      if gains[at] < best { continue }
+      helped = candidates[link].words.keys().filter(word => are_apart(found[word], link))
+      if helped.size < best {
+        prove if helped.size == 0 { is_settled(links, words, link) }
+        gains[at] = helped.size
+        continue
+      }
+
+      prove covers(words[helped[0]], link)
+      spec before = links
+      links.add(link)
+      proof adding_settles(before, links, words, link)
+      gains[at] = 0
+      for word in helped {
+        invariant are_sound(links, words, found)
+
+        found[word] = patches.find(links, words[word].meanings)
+      }
+    }
+  }
+
+  proof settled_links_connect(links, words)
+  links
+}
+
+fn are_apart(found: Patches, link: Link) -> Bool { found.get(link.low) != found.get(link.high) }

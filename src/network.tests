@@ -1,0 +1,75 @@
+import ./samples
+
+// Takes each word's language and meanings.
+fn links_for(rows: [(Size, List<Size>)]) -> List<(Size, Size)> {
+  words = rows.map(((language, meanings)) => Word { language, form: "", meanings })
+  infer(words).links.map(link => (link.low, link.high)).sorted()
+}
+
+test "words with one meaning make no links" { expect links_for([(0, [0]), (1, [1])]) == [] }
+
+test "a wide word reuses the links of narrow ones" {
+  expect links_for([(0, [0, 1, 2]), (1, [0, 2]), (2, [1, 2])]) == [(0, 2), (1, 2)]
+}
+
+test "a path through a meaning that a word lacks doesn't connect it" {
+  expect links_for([(0, [0, 1]), (1, [1, 2]), (2, [0, 2])]) == [(0, 1), (0, 2), (1, 2)]
+}
+
+test "a tie goes to the first meanings in the alphabet" {
+  expect links_for([(0, [0, 1, 2])]) == [(0, 1), (0, 2)]
+}
+
+// The rest of this file is a slow model of the spec, which calls nothing of the program's.
+
+fn reached(links: [(Size, Size)], word: Word, start: Size) -> Set<Size> {
+  var seen = Set.of([start])
+  for _ in word.meanings {
+    for (a, b) in links {
+      if has_both(word, (a, b)) and (seen.has(a) or seen.has(b)) { seen.extend([a, b]) }
+    }
+  }
+
+  seen
+}
+
+fn has_both(word: Word, pair: (Size, Size)) -> Bool {
+  word.meanings.has(pair.0) and word.meanings.has(pair.1)
+}
+
+fn all_connected(links: [(Size, Size)], words: [Word]) -> Bool {
+  words.all(word => reached(links, word, word.meanings[0]).size == word.meanings.size)
+}
+
+fn model_gain(links: [(Size, Size)], words: [Word], pair: (Size, Size)) -> Int {
+  words.count(word => has_both(word, pair) and not reached(links, word, pair.0).has(pair.1))
+}
+
+fn model_support(words: [Word], pair: (Size, Size)) -> Int {
+  Set.of(words.filter(word => has_both(word, pair)).map(word => word.language)).size
+}
+
+fn model_links(words: [Word], meaning_count: Size) -> List<(Size, Size)> {
+  var pairs = List<(Size, Size)>(), links = List<(Size, Size)>()
+  for a in 0..meaning_count {
+    for b in a + 1..meaning_count { pairs.push((a, b)) }
+  }
+
+  while not all_connected(links, words) {
+    best =
+      pairs.min_by(pair => (-model_gain(links, words, pair), -model_support(words, pair), pair))
+    links.push(best else panic("a word in pieces has two meanings"))
+  }
+
+  links.sorted()
+}
+
+test "the links and their support match the model's" (seed: u64) {
+  lexicon = samples.random_lexicon(seed)
+  network = infer(lexicon.words)
+  expect network.links.map(link => (link.low, link.high)).sorted()
+    == model_links(lexicon.words, lexicon.meanings.size)
+  for link in network.links {
+    expect network.candidates[link].support() == model_support(lexicon.words, (link.low, link.high))
+  }
+}

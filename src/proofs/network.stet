@@ -1,0 +1,59 @@
+// Why the network connects every word.
+part of network
+
+// The patches that were found may be out of date, but never show a path that isn't there.
+spec fn are_sound(links: Set<Link>, words: [Word], found: [Patches]) -> Bool {
+  found.size == words.size and every at in 0..words.size {
+    every a in words[at].meanings {
+      every b in words[at].meanings {
+        if found[at].get(a) == found[at].get(b) { is_joined(links, words[at].meanings, a, b) }
+      }
+    }
+  }
+}
+
+// No word would gain from this link.
+spec fn is_settled(links: Set<Link>, words: [Word], link: Link) -> Bool {
+  every word in words {
+    if covers(word, link) { is_joined(links, word.meanings, link.low, link.high) }
+  }
+}
+
+spec fn are_settled(links: Set<Link>, words: [Word], ranked: [Link], gains: [Size]) -> Bool {
+  gains.size == ranked.size and every at in 0..ranked.size {
+    if gains[at] == 0 { is_settled(links, words, ranked[at]) }
+  }
+}
+
+proof fn adding_settles(before: Set<Link>, after: Set<Link>, words: [Word], link: Link) {
+  require after.has_all(before), after.has(link)
+  claim is_settled(after, words, link)
+  claim every word in words {
+    every a: Size, b: Size {
+      if is_joined(before, word.meanings, a, b) { is_joined(after, word.meanings, a, b) }
+    }
+  } by {
+    patches.stays_joined(before, after, word.meanings)
+  }
+
+  prove every word in words {
+    if covers(word, link) { is_joined(after, word.meanings, link.low, link.high) }
+  } by {
+    patches.link_joins(after, word.meanings, link.low, link.high)
+  }
+}
+
+proof fn settled_links_connect(links: Set<Link>, words: [Word]) {
+  require every link: Link { is_settled(links, words, link) }
+  claim connects_all(links, words)
+
+  prove every word in words { is_connected(links, word.meanings) } by {
+    prove every a in word.meanings {
+      every b in word.meanings { is_joined(links, word.meanings, a, b) }
+    } by {
+      prove is_settled(links, words, Link.between(a, b))
+      patches.joins_itself(links, word.meanings, a)
+      if b < a { patches.joins_backward(links, word.meanings, b, a) }
+    }
+  }
+}

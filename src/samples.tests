@@ -1,0 +1,26 @@
+// Generates small lists of words, with few enough meanings that the words often overlap.
+import random
+import ./lexicon { Lexicon }
+
+pub fn random_list(seed: u64) -> Text {
+  names = [
+    "tree",
+    "wood",
+    "firewood",
+    "forest",
+    "a bundle of sticks for the fire",
+    "ash",
+    "木",
+    "log",
+  ]
+  var rng = random.new(seed), text = "language,word,meanings\n"
+  meanings = names[..rng.between(1, names.size)]
+  for word in 0..rng.between(1, 12) {
+    covered = rng.sample(meanings, Size(rng.between(1, min(meanings.size, 5))))
+    text.add("language {rng.below(4)},word {word},{covered.join(";")}\n")
+  }
+
+  text
+}
+
+pub fn random_lexicon(seed: u64) -> Lexicon { lexicon.parse(random_list(seed)) }
