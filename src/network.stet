@@ -1,23 +1,35 @@
-// Infers the network: adds links greedily until every word is connected.
+// Infers the network: adds links greedily until every word is connected, and then removes those
+// that prove unnecessary.
 import ./evidence { Candidates, cites_covering_words, covers }
 import ./lexicon { Word }
 import ./patches { Link, Patches, is_connected, is_joined }
 
 part proofs/network
 
-pub data Network { links: Set<Link>, candidates: Candidates }
+pub data Network { links: Set<Link>, candidates: Candidates, removed_count: Int }
 
 pub spec fn connects_all(links: Set<Link>, words: [Word]) -> Bool {
   every word in words { is_connected(links, word.meanings) }
 }
 
+// Some word falls apart without this link, whichever of the others are kept.
+pub spec fn is_needed(links: Set<Link>, words: [Word], link: Link) -> Bool {
+  every kept: Set<Link> {
+    if links.has_all(kept) and not kept.has(link) { not connects_all(kept, words) }
+  }
+}
+
 pub fn infer(words: [Word]) -> Network {
   claim connects_all(result.links, words)
+  claim every link in result.links { is_needed(result.links, words, link) }
   claim evidence.names_supporters(result.candidates, words)
 
   candidates = evidence.gather(words)
   ranked = rank(candidates)
-  Network { links: add_greedily(words, candidates, ranked), candidates }
+  var links = add_greedily(words, candidates, ranked)
+  added_count = links.size
+  remove_spare(edit links, words, candidates, ranked)
+  Network { links, candidates, removed_count: added_count - links.size }
 }
 
 // Puts the links with the most languages first, and the rest in the order of their meanings.
@@ -73,3 +85,43 @@ fn add_greedily(words: [Word], candidates: Candidates, ranked: [Link]) -> Set<Li
 }
 
 fn are_apart(found: Patches, link: Link) -> Bool { found.get(link.low) != found.get(link.high) }
+
+// Tries the links with the least support first. One pass is enough, because removing a link can't
+// make another one spare.
+fn remove_spare(edit links: Set<Link>, words: [Word], candidates: Candidates, ranked: [Link]) {
+  proved require cites_covering_words(candidates, words), connects_all(links, words)
+  proved require every link in links { ranked.has(link) and link.low < link.high }
+  claim connects_all(links, words)
+  claim every link in links { is_needed(links, words, link) }
+
+  for at, link in reverse ranked {
+    invariant connects_all(links, words), (old links).has_all(links)
+    invariant every each in ranked[at..] {
+      if links.has(each) { is_needed(links, words, each) }
+    }
+
+    if links.has(link) { remove_if_spare(edit links, words, candidates, link) }
+  }
+}
+
+fn remove_if_spare(edit links: Set<Link>, words: [Word], candidates: Candidates, link: Link) {
+  proved require cites_covering_words(candidates, words), connects_all(links, words)
+  proved require links.has(link), link.low < link.high
+  claim connects_all(links, words), (old links).has_all(links)
+  claim if links.has(link) { is_needed(links, words, link) }
+
+  links.swap_remove(link)
+  spec others = links
+  broken = candidates[link].words.keys()
+    .first_where(word => not patches.is_one_patch(links, words[word].meanings))
+  if broken is some(word) {
+    links.add(link)
+    proof breaking_shows_need(links, others, words, word, link)
+  }
+
+  prove every word in words { is_connected(links, word.meanings) } by {
+    if links.has(link) or not covers(word, link) {
+      patches.stays_joined(old links, links, word.meanings)
+    }
+  }
+}

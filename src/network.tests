@@ -20,6 +20,14 @@ test "a tie goes to the first meanings in the alphabet" {
   expect links_for([(0, [0, 1, 2])]) == [(0, 1), (0, 2)]
 }
 
+// 0 and 1 are linked first, but in the end each wide word gets from one to the other by a detour.
+test "a link that later ones make unnecessary is removed" {
+  wide: List<(Size, List<Size>)> = [(0, [0, 1, 2]), (1, [0, 1, 2]), (2, [0, 1, 3]), (3, [0, 1, 3])]
+  narrow: List<(Size, List<Size>)> = [(4, [0, 2]), (4, [1, 2]), (5, [0, 3]), (5, [1, 3])]
+  expect links_for(wide).has((0, 1))
+  expect links_for(wide + narrow) == [(0, 2), (0, 3), (1, 2), (1, 3)]
+}
+
 // The rest of this file is a slow model of the spec, which calls nothing of the program's.
 
 fn reached(links: [(Size, Size)], word: Word, start: Size) -> Set<Size> {
@@ -59,6 +67,11 @@ fn model_links(words: [Word], meaning_count: Size) -> List<(Size, Size)> {
     best =
       pairs.min_by(pair => (-model_gain(links, words, pair), -model_support(words, pair), pair))
     links.push(best else panic("a word in pieces has two meanings"))
+  }
+
+  for link in links.sorted_by(pair => (-model_support(words, pair), pair)).reversed() {
+    others = links.filter(other => other != link)
+    if all_connected(others, words) { links = others }
   }
 
   links.sorted()

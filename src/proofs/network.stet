@@ -1,4 +1,4 @@
-// Why the network connects every word.
+// Why the network connects every word, and has no link to spare.
 part of network
 
 // The patches that were found may be out of date, but never show a path that isn't there.
@@ -55,5 +55,23 @@ proof fn settled_links_connect(links: Set<Link>, words: [Word]) {
       patches.joins_itself(links, word.meanings, a)
       if b < a { patches.joins_backward(links, word.meanings, b, a) }
     }
+  }
+}
+
+proof fn breaking_shows_need(
+  links: Set<Link>,
+  others: Set<Link>,
+  words: [Word],
+  broken: Size,
+  link: Link,
+) {
+  require broken < words.size, not is_connected(others, words[broken].meanings)
+  require every each in links { each == link or others.has(each) }
+  claim is_needed(links, words, link)
+
+  prove every kept: Set<Link> {
+    if links.has_all(kept) and not kept.has(link) { not is_connected(kept, words[broken].meanings) }
+  } by {
+    patches.stays_joined(kept, others, words[broken].meanings)
   }
 }
