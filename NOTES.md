@@ -20,3 +20,11 @@
 5. A word's outline holds all of its meanings and no others.
 6. No meaning hides another, and no link runs through a meaning that isn't one of its ends.
 7. The order of my rows doesn't change the map.
+
+## Other rules
+
+- The link that's added next is the one that joins two patches in the most words. A tie goes to the
+  link with more support, and then to the first meanings in the alphabet.
+- Links are tried for removal in the opposite order: least support first.
+- Languages and meanings that differ only in case are the same, and are shown in the spelling that
+  sorts first. Words that differ in case are different, since some transcriptions depend on it.

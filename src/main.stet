@@ -1,9 +1,11 @@
-// The command line: reads the list of words, and prints what it holds.
+// The command line: reads the list of words, and prints the network.
 import cli
 import csv
 import io
 import system
 import ./lexicon { Lexicon }
+import ./network
+import ./report
 
 // Infers a network of meanings from the words that cover them in different languages.
 data Options {
@@ -12,7 +14,7 @@ data Options {
 
 Options is cli.Cli { words as "WORDS" }
 
-type Failure = bad_input(Text) | read_failed(Text)
+type Failure = bad_input(Text) | read_failed(Text) | write_failed(Text)
 
 fn read_lexicon(file: cli.FileOrDash) -> Lexicon {
   bytes = io.reader_or_stdin(file.path()).read_all() catch e { fail Failure.read_failed("{e}") }
@@ -26,8 +28,11 @@ fn read_lexicon(file: cli.FileOrDash) -> Lexicon {
 }
 
 fn run(options: Options) {
-  words = read_lexicon(options.words).words
-  Console.print(words.size.with_noun("word", "words"))
+  parsed = read_lexicon(options.words)
+  inferred = network.infer(parsed.words)
+  io.with_stdout(add => add(report.text(parsed, inferred))) catch e {
+    fail Failure.write_failed("{e}")
+  }
 }
 
 fn report_error(exit_code: u8, message: Str) -> u8 {
@@ -40,6 +45,7 @@ fn main() -> u8 {
     return match failure {
       :bad_input(message) => report_error(1, message)
       :read_failed(message) => report_error(2, message)
+      :write_failed(message) => report_error(3, message)
     }
   }
 

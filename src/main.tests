@@ -3,6 +3,19 @@ import server/scenarios { CommandResult, run_command, write_file }
 
 const trees: Str = embed "../examples/trees.csv"
 
+const tree_links = """
+  8 languages, 37 words, 7 meanings, 6 links
+
+  support  meaning       meaning
+        5  large forest  small forest
+        5  tree          wood
+        4  firewood      wood
+        3  small forest  wood
+        2  stick         tree
+        1  fire          firewood      only Warlpiri
+
+  """
+
 fn with_tool(scene: fn()) {
   scenarios.run(main, autostart: false, files: [("trees.csv", trees)], scene)
 }
@@ -13,7 +26,7 @@ fn refusal(exit_code: u8, message: Str) -> CommandResult {
 
 test "the list comes from a file or from standard input" with scenarios {
   with_tool(() => {
-    expect run_command("trees.csv") == CommandResult { stdout: "37 words\n" }
+    expect run_command("trees.csv") == CommandResult { stdout: tree_links }
     expect run_command("-", input: trees) == run_command("trees.csv")
   })
 }

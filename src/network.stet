@@ -32,6 +32,10 @@ pub fn infer(words: [Word]) -> Network {
   Network { links, candidates, removed_count: added_count - links.size }
 }
 
+pub fn Network.ranked_links(self) -> List<Link> {
+  rank(@candidates).filter(link => @links.has(link))
+}
+
 // Puts the links with the most languages first, and the rest in the order of their meanings.
 fn rank(candidates: Candidates) -> List<Link> {
   claim every link: Link { result.has(link) == candidates.has(link) }

@@ -20,7 +20,7 @@ expect_text() {
 
 printf 'language,word,meanings\nDanish,træ,tree;wood\nGerman,Holz,wood;firewood\n' > words.csv
 expect_exit 0 "$PROGRAM" words.csv
-expect_text out '2 words'
+expect_text out 'firewood  wood     only German'
 
 expect_exit 2 "$PROGRAM" missing
 expect_text err 'no such file or folder'

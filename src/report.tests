@@ -1,0 +1,23 @@
+fn report_for(rows: Str) -> Text {
+  parsed = lexicon.parse("language,word,meanings\n{rows}")
+  text(parsed, network.infer(parsed.words))
+}
+
+test "a list with no shared meanings has no table" {
+  expect report_for("Danish,ild,fire") == "1 language, 1 word, 1 meaning, 0 links\n"
+}
+
+test "synonyms don't add to a link's support" {
+  expect report_for("English,woods,grove;forest\nEnglish,woodland,grove;forest") == """
+    1 language, 2 words, 2 meanings, 1 link
+
+    support  meaning  meaning
+          1  forest   grove    only English
+
+    """
+}
+
+test "removed links are counted" {
+  expect report_for("A,w,a;b;c\nB,x,a;b;d\nC,y,a;c;d\nD,z,b;c;d")
+    .contains("4 links (after removing 1 that proved unnecessary)\n")
+}
