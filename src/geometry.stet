@@ -32,6 +32,8 @@ pub fn Rect.grown(self, margin: F64) -> Rect {
   Rect { center: @center, half: @half + point(margin, margin) }
 }
 
+pub fn Rect.holds(self, at: Point) -> Bool { @overlaps(Rect { center: at, half: Point.zero() }) }
+
 // How far the two would have to move along each axis to come apart.
 pub fn Rect.overlap(self, other: Rect) -> Point {
   @half + other.half - (@center - other.center).abs()
@@ -45,6 +47,13 @@ pub fn Rect.overlaps(self, other: Rect) -> Bool {
 pub data Segment { from: Point, to: Point }
 
 pub fn Segment.length(self) -> F64 { (@to - @from).length() }
+
+pub fn Segment.distance(self, at: Point) -> F64 {
+  along = @to - @from
+  if along == Point.zero() { return (at - @from).length() }
+  share = ((at - @from).dot(along) / along.length_squared()).clamp(0.0, 1.0)
+  (at - @from.mix(@to, share)).length()
+}
 
 // Segments that only touch don't cross.
 pub fn Segment.crosses(self, other: Segment) -> Bool {

@@ -24,3 +24,9 @@ test "a segment hits a rectangle only if part of it is inside" {
   expect not line(0.0, 2.1, 2.1, 0.0).hits(square)
   expect not line(2.0, 0.0, 3.0, 0.0).hits(square)
 }
+
+test "the distance to a segment is to its nearest point" {
+  expect line(0.0, 0.0, 4.0, 0.0).distance(point(1.0, 2.0)) == 2.0
+  expect line(0.0, 0.0, 4.0, 0.0).distance(point(7.0, 4.0)) == 5.0
+  expect line(4.0, 0.0, 4.0, 0.0).distance(point(7.0, 4.0)) == 5.0
+}

@@ -10,6 +10,22 @@ pub fn Route.segments(self) -> List<Segment> {
   List.filled_by(@points.size - 1, at => Segment { from: @points[at], to: @points[at + 1] })
 }
 
+// Returns evenly spaced points along the route.
+pub fn Route.steps(self, spacing: F64) -> List<Point> {
+  var steps = List<Point>(), ahead = 0.0
+  for segment in @segments() {
+    length = segment.length()
+    while ahead < length {
+      steps.push(segment.from.mix(segment.to, ahead / length))
+      ahead += spacing
+    }
+
+    ahead -= length
+  }
+
+  steps
+}
+
 // The boxes have to be as far apart as `layout.arrange` leaves them.
 pub fn find(boxes: [Rect], edge: Edge) -> Route {
   straight = Segment { from: boxes[edge.0].center, to: boxes[edge.1].center }

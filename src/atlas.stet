@@ -1,0 +1,80 @@
+// What all the panels share: the network, and where its parts are on the page.
+import ./geometry { Point, Rect, Segment, point }
+import ./layout
+import ./lettering
+import ./lexicon { Lexicon }
+import ./network { Network }
+import ./patches { Link }
+import ./routes { Route }
+
+pub const name_size = 14.0
+pub const line_height = 17.0
+pub const title_size = 22.0
+pub const page_margin = 24.0
+
+const max_name_width = 110.0
+const heading_height = 64.0
+const min_page_width = 480.0
+
+// The room for outlines and their labels, outside the outermost boxes.
+const map_margin = 60.0
+
+// `mark` is the place for the link's mark or number.
+pub data Road { route: Route, mark: Point }
+
+// `names` and `boxes` have an item for each meaning, and a name is split into lines. `frame` is the
+// part of the page that the map takes: its whole width, below the heading.
+pub type Atlas {
+  pub readonly lexicon: Lexicon,
+  pub readonly network: Network,
+  pub readonly names: List<List<Text>>,
+  pub readonly boxes: List<Rect>,
+  pub readonly roads: Map<Link, Road>,
+  pub readonly frame: Rect,
+}
+
+pub fn Atlas.new(take lexicon: Lexicon, take network: Network) -> Atlas {
+  names = lexicon.meanings.map(name => lettering.wrap(name, name_size, max_name_width))
+  links = network.ranked_links()
+  edges = links.map(link => (link.low, link.high))
+  var boxes = layout.arrange(names.map(lines => box_size(lines)), edges)
+
+  extent = Rect.around_all(boxes).grown(map_margin)
+  half = point(max(extent.half.x, least_width(lexicon) / 2.0), extent.half.y).map(it => it.ceil())
+  frame = Rect { center: half + point(0.0, heading_height), half }
+  for edit box in boxes { box.center += frame.center - extent.center }
+
+  found = edges.map(edge => routes.find(boxes, edge))
+  var roads = Map<Link, Road>()
+  for at, link in links {
+    others = (found[..at] + found[at + 1..]).flat_map(route => route.segments())
+    ends = [boxes[link.low], boxes[link.high]]
+    roads[link] = Road { route: found[at], mark: mark_place(found[at], ends, others) }
+  }
+
+  Atlas { lexicon, network, names, boxes, roads, frame }
+}
+
+pub fn Atlas.width(self) -> F64 { @frame.size().x }
+
+fn box_size(lines: [Text]) -> Point {
+  widest = lines.map(line => lettering.width(line, name_size)).max() else panic("no name is blank")
+  point(max(widest + 18.0, 30.0), F64(lines.size) * line_height + 9.0)
+}
+
+// The page has to be wide enough for every language's name, and for every word.
+fn least_width(lexicon: Lexicon) -> F64 {
+  var width = min_page_width
+  for text in lexicon.languages + lexicon.words.map(word => word.form) {
+    width = max(width, lettering.width(text, title_size) + 2.0 * page_margin)
+  }
+
+  width
+}
+
+// Finds a place near the middle of the link's visible part, but not where another link crosses it.
+fn mark_place(route: Route, ends: [Rect], others: [Segment]) -> Point {
+  visible = route.steps(2.0).filter(at => not ends.any(box => box.holds(at)))
+  places = [5, 4, 6, 3, 7, 2, 8].map(tenths => visible[visible.size * tenths / 10])
+  places.first_where(at => others.all(other => other.distance(at) > 14.0)) else places[0]
+}
