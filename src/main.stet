@@ -1,18 +1,22 @@
-// The command line: reads the list of words, and prints the network.
+// The command line: reads the list of words, prints the network and saves its pictures.
 import cli
 import csv
 import io
 import system
+import ./atlas { Atlas }
 import ./lexicon { Lexicon }
 import ./network
+import ./panels
 import ./report
+import ./svg { Picture }
 
 // Infers a network of meanings from the words that cover them in different languages.
 data Options {
   words: cli.FileOrDash,  // a CSV or TSV file with the columns language, word and meanings
+  out: cli.File?,         // save the SVG panels in this folder
 }
 
-Options is cli.Cli { words as "WORDS" }
+Options is cli.Cli { words as "WORDS", out as "-o --out FOLDER" }
 
 type Failure = bad_input(Text) | read_failed(Text) | write_failed(Text)
 
@@ -27,12 +31,24 @@ fn read_lexicon(file: cli.FileOrDash) -> Lexicon {
   }
 }
 
+// Pictures can be made again, so they aren't worth a wait for the disk.
+fn save(path: Path, picture: Picture) { io.save(path, picture.file(), durable: false) }
+
+fn save_panels(folder: Path, atlas: Atlas) {
+  io.make_folders(folder)
+  save("{folder}/network.svg", panels.overview(atlas))
+}
+
 fn run(options: Options) {
   parsed = read_lexicon(options.words)
   inferred = network.infer(parsed.words)
-  io.with_stdout(add => add(report.text(parsed, inferred))) catch e {
-    fail Failure.write_failed("{e}")
-  }
+  write_results(options, parsed, inferred) catch e { fail Failure.write_failed("{e}") }
+}
+
+// The table comes last, so that a reader that stops early doesn't cost the pictures.
+fn write_results(options: Options, parsed: Lexicon, inferred: network.Network) {
+  if options.out is some(folder) { save_panels(folder.path(), Atlas(parsed, inferred)) }
+  io.with_stdout(add => add(report.text(parsed, inferred)))
 }
 
 fn report_error(exit_code: u8, message: Str) -> u8 {

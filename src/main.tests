@@ -1,5 +1,5 @@
 // These tests run the real main on a simulated machine.
-import server/scenarios { CommandResult, run_command, write_file }
+import server/scenarios { CommandResult, read_file, run_command, write_file }
 
 const trees: Str = embed "../examples/trees.csv"
 
@@ -42,5 +42,20 @@ test "a list that can't be used is refused with the reason" with scenarios {
       == refusal(1, "a row has a different number of cells than the header, on line 2")
     write_file("latin1.csv", [u8(0xe6), '\n'])
     expect run_command("latin1.csv") == refusal(1, "the list of words isn't in UTF-8")
+  })
+}
+
+test "the pictures are saved in a folder, which is made if it's missing" with scenarios {
+  with_tool(() => {
+    expect run_command("trees.csv {each("-o", "--out")} maps")
+      == CommandResult { stdout: tree_links }
+    expect read_file("maps/network.svg") is some(file) and file.starts_with("<svg ")
+  })
+}
+
+test "a folder that can't be made is reported" with scenarios {
+  with_tool(() => {
+    write_file("taken", "")
+    expect run_command("trees.csv --out taken") == refusal(3, "\"taken\": it isn't a folder")
   })
 }

@@ -1,0 +1,44 @@
+// The pieces of SVG that every picture uses.
+import markup
+import ./geometry { Point }
+
+pub data Picture { title: Text, size: Point, body: Html }
+
+pub fn Picture.file(self) -> Text {
+  (width, height) = (number(@size.x), number(@size.y))
+  document: Html = """
+    <svg xmlns="http://www.w3.org/2000/svg" width="{width}" height="{height}" viewBox="0 0 {width} {height}" font-family="Helvetica, Arial, sans-serif">
+    <title>{@title}</title>
+    <rect width="{width}" height="{height}" fill="white"/>
+    {@body}</svg>
+
+    """
+  document.xml()
+}
+
+// A tenth of a pixel is fine enough.
+pub fn number(value: F64) -> Text { "{value.to_fixed(1).trim_suffix(".0")}" }
+
+fn pair(at: Point) -> Text { "{number(at.x)},{number(at.y)}" }
+
+// Returns the path data for a line through these points, with its bends rounded.
+pub fn bent_line(points: [Point]) -> Text {
+  var path = "M{pair(points[0])}"
+  for at in 1..points.size - 1 {
+    bend = points[at]
+    path.add(
+      " L{pair(near(bend, points[at - 1]))} Q{pair(bend)} {pair(near(bend, points[at + 1]))}"
+    )
+  }
+
+  "{path} L{pair(points[points.size - 1])}"
+}
+
+fn near(bend: Point, toward: Point) -> Point {
+  bend.mix(toward, min(12.0 / (toward - bend).length(), 0.5))
+}
+
+expect number(2.0) == "2" and number(-10.26) == "-10.3"
+
+expect bent_line([geometry.point(0.0, 0.0), geometry.point(50.0, 0.0), geometry.point(50.0, 10.0)])
+  == "M0,0 L38,0 Q50,0 50,5 L50,10"
