@@ -24,7 +24,8 @@
 ## Other rules
 
 - The link that's added next is the one that joins two patches in the most words. A tie goes to the
-  link with more support, and then to the first meanings in the alphabet.
+  link with more support, then to the one with fewer words that cover just one of its ends, and then
+  to the first meanings in the alphabet.
 - Links are tried for removal in the opposite order: least support first.
 - Languages and meanings that differ only in case are the same, and are shown in the spelling that
   sorts first. Words that differ in case are different, since some transcriptions depend on it.

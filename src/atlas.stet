@@ -35,7 +35,7 @@ pub type Atlas {
 
 pub fn Atlas.new(take lexicon: Lexicon, take network: Network) -> Atlas {
   names = lexicon.meanings.map(name => lettering.wrap(name, name_size, max_name_width))
-  links = network.ranked_links()
+  links = network.links_by_support()
   edges = links.map(link => (link.low, link.high))
   var boxes = layout.arrange(names.map(lines => box_size(lines)), edges)
 

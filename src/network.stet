@@ -1,7 +1,7 @@
 // Infers the network: adds links greedily until every word is connected, and then removes those
 // that prove unnecessary.
 import ./evidence { Candidates, cites_covering_words, covers }
-import ./lexicon { Word }
+import ./lexicon { Meaning, Word }
 import ./patches { Link, Patches, is_connected, is_joined }
 
 part proofs/network
@@ -25,22 +25,31 @@ pub fn infer(words: [Word]) -> Network {
   claim evidence.names_supporters(result.candidates, words)
 
   candidates = evidence.gather(words)
-  ranked = rank(candidates)
+  ranked = rank(words, candidates)
   var links = add_greedily(words, candidates, ranked)
   added_count = links.size
   remove_spare(edit links, words, candidates, ranked)
   Network { links, candidates, removed_count: added_count - links.size }
 }
 
-pub fn Network.ranked_links(self) -> List<Link> {
-  rank(@candidates).filter(link => @links.has(link))
+pub fn Network.links_by_support(self) -> List<Link> {
+  @links.keys().sorted_by(link => (-@candidates[link].support(), link.low, link.high))
 }
 
-// Puts the links with the most languages first, and the rest in the order of their meanings.
-fn rank(candidates: Candidates) -> List<Link> {
+// Puts the links with the most languages first. Among equals, it prefers those whose ends seldom
+// occur apart, or else the most common meaning would collect links that belong to its neighbors.
+fn rank(words: [Word], candidates: Candidates) -> List<Link> {
   claim every link: Link { result.has(link) == candidates.has(link) }
 
-  candidates.keys().sorted_by(link => (-candidates[link].support(), link.low, link.high))
+  var word_counts = Map<Meaning, Int>()
+  for word in words {
+    for meaning in word.meanings { word_counts.increment(meaning) }
+  }
+
+  candidates.keys().sorted_by(link => {
+    apart = word_counts[link.low] + word_counts[link.high] - 2 * candidates[link].words.size
+    (-candidates[link].support(), apart, link.low, link.high)
+  })
 }
 
 // Keeps adding the link that joins two patches in the most words, and on a tie the first in

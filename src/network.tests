@@ -16,7 +16,11 @@ test "a path through a meaning that a word lacks doesn't connect it" {
   expect links_for([(0, [0, 1]), (1, [1, 2]), (2, [0, 2])]) == [(0, 1), (0, 2), (1, 2)]
 }
 
-test "a tie goes to the first meanings in the alphabet" {
+test "a tie goes to the meanings that are seldom apart" {
+  expect links_for([(0, [0, 1, 2]), (1, [0, 1]), (2, [0])]) == [(0, 1), (1, 2)]
+}
+
+test "a tie that remains goes to the first meanings in the alphabet" {
   expect links_for([(0, [0, 1, 2])]) == [(0, 1), (0, 2)]
 }
 
@@ -57,6 +61,11 @@ fn model_support(words: [Word], pair: (Size, Size)) -> Int {
   Set.of(words.filter(word => has_both(word, pair)).map(word => word.language)).size
 }
 
+fn model_rank(words: [Word], pair: (Size, Size)) -> (Int, Int, (Size, Size)) {
+  with_one_end = words.count(word => word.meanings.has(pair.0) != word.meanings.has(pair.1))
+  (-model_support(words, pair), with_one_end, pair)
+}
+
 fn model_links(words: [Word], meaning_count: Size) -> List<(Size, Size)> {
   var pairs = List<(Size, Size)>(), links = List<(Size, Size)>()
   for a in 0..meaning_count {
@@ -64,12 +73,11 @@ fn model_links(words: [Word], meaning_count: Size) -> List<(Size, Size)> {
   }
 
   while not all_connected(links, words) {
-    best =
-      pairs.min_by(pair => (-model_gain(links, words, pair), -model_support(words, pair), pair))
+    best = pairs.min_by(pair => (-model_gain(links, words, pair), model_rank(words, pair)))
     links.push(best else panic("a word in pieces has two meanings"))
   }
 
-  for link in links.sorted_by(pair => (-model_support(words, pair), pair)).reversed() {
+  for link in links.sorted_by(pair => model_rank(words, pair)).reversed() {
     others = links.filter(other => other != link)
     if all_connected(others, words) { links = others }
   }

@@ -22,7 +22,7 @@ pub fn text(lexicon: Lexicon, network: Network) -> Text {
   if network.links.is_empty() { return "{heading}\n" }
 
   var rows: List<List<Text>> = [["support", "meaning", "meaning"]]
-  for link in network.ranked_links() {
+  for link in network.links_by_support() {
     evidence = network.candidates[link]
     var row: List<Text> = [
       "{evidence.support()}",
