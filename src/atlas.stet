@@ -9,6 +9,7 @@ import ./routes { Route }
 
 pub const name_size = 14.0
 pub const line_height = 17.0
+pub const corner_radius = 13.0
 pub const title_size = 22.0
 pub const page_margin = 24.0
 

@@ -1,9 +1,7 @@
 import ./samples
 
-fn atlas_of(take lexicon: Lexicon) -> Atlas { Atlas(lexicon, network.infer(lexicon.words)) }
-
 test "every box and link is inside the frame, and no mark is hidden by a box" (seed: u64) {
-  atlas = atlas_of(samples.random_lexicon(seed))
+  atlas = samples.atlas_for(samples.random_list(seed))
   for box in atlas.boxes {
     expect atlas.frame.holds(box.low()) and atlas.frame.holds(box.high())
   }
@@ -24,6 +22,6 @@ test "a mark moves away from a crossing" {
 
 test "a long name widens the page" {
   name = "Ab".repeat(50)
-  atlas = atlas_of(lexicon.parse("language,word,meanings\n{name},a,b"))
+  atlas = samples.atlas_for("language,word,meanings\n{name},a,b")
   expect atlas.width() > lettering.width(name, title_size)
 }

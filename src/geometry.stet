@@ -34,6 +34,12 @@ pub fn Rect.grown(self, margin: F64) -> Rect {
 
 pub fn Rect.holds(self, at: Point) -> Bool { @overlaps(Rect { center: at, half: Point.zero() }) }
 
+// The distance to the rectangle once its corners are rounded. It's negative inside.
+pub fn Rect.rounded_distance(self, at: Point, radius: F64) -> F64 {
+  beyond = (at - @center).abs() - @half + point(radius, radius)
+  beyond.max(Point.zero()).length() - radius
+}
+
 // How far the two would have to move along each axis to come apart.
 pub fn Rect.overlap(self, other: Rect) -> Point {
   @half + other.half - (@center - other.center).abs()

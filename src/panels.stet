@@ -1,6 +1,6 @@
 // Draws the panels.
 import markup
-import ./atlas { Atlas, line_height, name_size, page_margin, title_size }
+import ./atlas { Atlas, corner_radius, line_height, name_size, page_margin, title_size }
 import ./geometry { Point, point }
 import ./lexicon { Meaning }
 import ./patches { Link }
@@ -108,7 +108,7 @@ fn meaning_box(atlas: Atlas, meaning: Meaning) -> Html {
   }
 
   """
-    <g class="meaning" font-size="{number(name_size)}" text-anchor="middle" fill="{ink}"><title>{atlas.lexicon.meanings[meaning]}</title><rect x="{number(box.low().x)}" y="{number(box.low().y)}" width="{number(box.size().x)}" height="{number(box.size().y)}" rx="13" fill="white" stroke="{link_color}"/>{lines}</g>
+    <g class="meaning" font-size="{number(name_size)}" text-anchor="middle" fill="{ink}"><title>{atlas.lexicon.meanings[meaning]}</title><rect x="{number(box.low().x)}" y="{number(box.low().y)}" width="{number(box.size().x)}" height="{number(box.size().y)}" rx="{number(corner_radius)}" fill="white" stroke="{link_color}"/>{lines}</g>
 
     """
 }

@@ -1,9 +1,6 @@
-import ./lexicon
-import ./network
+import ./samples
 
-fn atlas_of(take lexicon: lexicon.Lexicon) -> Atlas { Atlas(lexicon, network.infer(lexicon.words)) }
-
-fn atlas_for(rows: Str) -> Atlas { atlas_of(lexicon.parse("language,word,meanings\n{rows}")) }
+fn atlas_for(rows: Str) -> Atlas { samples.atlas_for("language,word,meanings\n{rows}") }
 
 test "the overview numbers the shared links, and marks the others" {
   file = overview(atlas_for("A,x,a;b\nA,y,a;b\nB,x,b;c\nC,x,b;c")).file()

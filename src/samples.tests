@@ -1,6 +1,8 @@
 // Generates small lists of words, with few enough meanings that the words often overlap.
 import random
+import ./atlas { Atlas }
 import ./lexicon { Lexicon }
+import ./network
 
 pub fn random_list(seed: u64) -> Text {
   names = [
@@ -24,3 +26,8 @@ pub fn random_list(seed: u64) -> Text {
 }
 
 pub fn random_lexicon(seed: u64) -> Lexicon { lexicon.parse(random_list(seed)) }
+
+pub fn atlas_for(list: Str) -> Atlas {
+  parsed = lexicon.parse(list)
+  Atlas(parsed, network.infer(parsed.words))
+}
