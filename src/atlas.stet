@@ -67,7 +67,7 @@ fn box_size(lines: [Text]) -> Point {
 fn least_width(lexicon: Lexicon) -> F64 {
   var width = min_page_width
   for text in lexicon.languages + lexicon.words.map(word => word.form) {
-    width = max(width, lettering.width(text, title_size) + 2.0 * page_margin)
+    width = max(width, lettering.bold_width(text, title_size) + 2.0 * page_margin)
   }
 
   width

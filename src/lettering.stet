@@ -5,6 +5,8 @@ import unicode/wrapping
 
 pub fn width(text: Str, font_size: F64) -> F64 { text.char_list().sum(c => ems(c)) * font_size }
 
+pub fn bold_width(text: Str, font_size: F64) -> F64 { width(text, font_size) * 1.08 }
+
 // A word that's wider than `max_width` gets a line to itself.
 pub fn wrap(text: Str, font_size: F64, max_width: F64) -> List<Text> {
   wrapping.at_spaces(text, max_width, piece => width(piece, font_size))

@@ -4,6 +4,7 @@ import csv
 import io
 import system
 import ./atlas { Atlas }
+import ./file_names
 import ./lexicon { Lexicon }
 import ./network
 import ./panels
@@ -36,7 +37,10 @@ fn save(path: Path, picture: Picture) { io.save(path, picture.file(), durable: f
 
 fn save_panels(folder: Path, atlas: Atlas) {
   io.make_folders(folder)
-  save("{folder}/network.svg", panels.overview(atlas))
+  save("{folder}/{file_names.overview}", panels.overview(atlas))
+  for language, name in file_names.for_languages(atlas.lexicon.languages) {
+    save("{folder}/{name}", panels.for_language(atlas, language))
+  }
 }
 
 fn run(options: Options) {

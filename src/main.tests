@@ -50,6 +50,8 @@ test "the pictures are saved in a folder, which is made if it's missing" with sc
     expect run_command("trees.csv {each("-o", "--out")} maps")
       == CommandResult { stdout: tree_links }
     expect read_file("maps/network.svg") is some(file) and file.starts_with("<svg ")
+    expect read_file("maps/danish.svg") is some(danish) and danish.contains("<title>træ</title>")
+    expect read_file("maps/warlpiri.svg") is some(last) and not last.contains("træ")
   })
 }
 

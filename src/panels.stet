@@ -2,13 +2,17 @@
 import markup
 import ./atlas { Atlas, corner_radius, line_height, name_size, page_margin, title_size }
 import ./geometry { Point, point }
-import ./lexicon { Meaning }
+import ./legend
+import ./lexicon { Language, Meaning }
+import ./outlines { Outline }
 import ./patches { Link }
+import ./regions { Region }
 import ./report
 import ./svg { Picture, number }
 
 const ink = "#22262b"
 const muted_ink = "#6b727a"
+const faint_ink = "#a4aab1"
 const link_color = "#7d858e"
 const mark_color = "#c2181f"
 const note_size = 12.0
@@ -28,7 +32,7 @@ pub fn overview(atlas: Atlas) -> Picture {
     )
   }
 
-  for meaning in 0..atlas.boxes.size { parts.push(meaning_box(atlas, meaning)) }
+  for meaning in 0..atlas.boxes.size { parts.push(meaning_box(atlas, meaning, is_covered: true)) }
 
   top = atlas.frame.high().y
   parts.push(
@@ -39,6 +43,45 @@ pub fn overview(atlas: Atlas) -> Picture {
   )
   parts.push(mark_key(top + 28.0, "Only one language supports this link.", is_filled: true))
   Picture { title, size: point(atlas.width(), top + 28.0 + page_margin), body: Html.join(parts) }
+}
+
+// The same network, with one language's words outlined on it.
+pub fn for_language(atlas: Atlas, language: Language) -> Picture {
+  title = atlas.lexicon.languages[language]
+  words = atlas.lexicon.words.filter(word => word.language == language)
+  covered = Set.of(words.flat_map(word => word.meanings))
+  coverage = "{covered.size} of {atlas.boxes.size.with_noun("meaning", "meanings")}"
+  var parts: List<Html> = [heading(title, "{words.size.with_noun("word", "words")} for {coverage}")]
+
+  // The largest go first, so that they lie under the ones that they contain.
+  all = regions.of(words)
+  traced = all.map(region => outlines.around(atlas, region.meanings, region.padding))
+  for at, region in reverse all { parts.push(word_outline(region, traced[at])) }
+
+  parts.append(links(atlas))
+  for link, road in atlas.roads {
+    only = atlas.network.candidates[link].only_language() else continue
+    parts.push(link_mark(road.mark, is_filled: only == language))
+  }
+
+  for meaning in 0..atlas.boxes.size {
+    parts.push(meaning_box(atlas, meaning, covered.has(meaning)))
+  }
+
+  glossary = legend.draw(atlas, all, atlas.frame.high().y)
+  top = glossary.bottom + 16.0
+  parts.push(glossary.body)
+  parts.push(mark_key(top, "Only this language supports the link.", is_filled: true))
+  parts.push(mark_key(top + 20.0, "Only one other language supports the link.", is_filled: false))
+  Picture { title, size: point(atlas.width(), top + 20.0 + page_margin), body: Html.join(parts) }
+}
+
+fn word_outline(region: Region, outline: Outline) -> Html {
+  path = ([outline.outer] + outline.holes).map(ring => svg.polygon(ring.points)).join("")
+  """
+    <path class="word" d="{path}" fill="{region.color}" fill-opacity="0.1" fill-rule="evenodd" stroke="{region.color}" stroke-width="1.7" stroke-linejoin="round"><title>{region.name()}</title></path>
+
+    """
 }
 
 fn heading(title: Str, subtitle: Str) -> Html {
@@ -99,7 +142,8 @@ fn diamond(class: Str, at: Point, is_filled: Bool) -> Html {
     """
 }
 
-fn meaning_box(atlas: Atlas, meaning: Meaning) -> Html {
+fn meaning_box(atlas: Atlas, meaning: Meaning, is_covered: Bool) -> Html {
+  (text_color, edge_color) = if is_covered { (ink, link_color) } else { (faint_ink, faint_ink) }
   box = atlas.boxes[meaning]
   var lines = List<Html>()
   for at, line in atlas.names[meaning] {
@@ -108,7 +152,7 @@ fn meaning_box(atlas: Atlas, meaning: Meaning) -> Html {
   }
 
   """
-    <g class="meaning" font-size="{number(name_size)}" text-anchor="middle" fill="{ink}"><title>{atlas.lexicon.meanings[meaning]}</title><rect x="{number(box.low().x)}" y="{number(box.low().y)}" width="{number(box.size().x)}" height="{number(box.size().y)}" rx="{number(corner_radius)}" fill="white" stroke="{link_color}"/>{lines}</g>
+    <g class="meaning" font-size="{number(name_size)}" text-anchor="middle" fill="{text_color}"><title>{atlas.lexicon.meanings[meaning]}</title><rect x="{number(box.low().x)}" y="{number(box.low().y)}" width="{number(box.size().x)}" height="{number(box.size().y)}" rx="{number(corner_radius)}" fill="white" stroke="{edge_color}"/>{lines}</g>
 
     """
 }

@@ -9,3 +9,43 @@ test "the overview numbers the shared links, and marks the others" {
   expect file.count("class=\"mark\"") == 1
   expect file.count("class=\"support\"") == 1 and file.contains(">2</text>")
 }
+
+fn lines_with(file: Str, class: Str) -> List<Text> {
+  file.lines().filter(line => line.contains("class=\"{class}\"")).map(line => "{line}")
+}
+
+test "every panel has the same meanings and links in the same places" (seed: u64) {
+  atlas = samples.atlas_for(samples.random_list(seed))
+  common = overview(atlas).file()
+  for language in 0..atlas.lexicon.languages.size {
+    file = for_language(atlas, language).file()
+    expect lines_with(file, "link") == lines_with(common, "link")
+    expect lines_with(file.replace(faint_ink, ink).replace(link_color, ink), "meaning")
+      == lines_with(common.replace(link_color, ink), "meaning")
+  }
+}
+
+test "a mark is filled only in the panel of the link's one language" {
+  atlas = atlas_for("A,x,a;b\nA,y,a;b\nB,x,b;c\nC,x,b;c")
+  language = each(0..3)
+  marks = lines_with(for_language(atlas, language).file(), "mark")
+  expect marks.size == 1 and marks[0].contains("fill=\"white\"") == (language != 0)
+}
+
+test "a meaning that the language has no word for is faint" {
+  file = for_language(atlas_for("A,x,a;b\nB,x,b;c"), 0).file()
+  expect lines_with(file, "meaning").map(line => line.contains(faint_ink)) == [false, false, true]
+  expect file.contains("1 word for 2 of 3 meanings")
+}
+
+test "the legend has each word with its meanings" {
+  file = for_language(atlas_for("A,x,a;b\nA,y,a;b\nA,z,b"), 0).file()
+  expect lines_with(file, "word").size == 2
+  expect file.contains(">x, y</text>") and file.contains(">a; b</text>")
+}
+
+test "names can't add markup" {
+  file = for_language(atlas_for("<script>,*a<b>\u{1},x&y;</svg>"), 0).file()
+  expect not file.contains("<script>") and not file.contains("<b>") and not file.contains("\u{1}")
+  expect file.contains("x&amp;y") and file.count("</svg>") == 1
+}

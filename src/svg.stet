@@ -21,6 +21,9 @@ pub fn number(value: F64) -> Text { "{value.to_fixed(1).trim_suffix(".0")}" }
 
 fn pair(at: Point) -> Text { "{number(at.x)},{number(at.y)}" }
 
+// Returns the path data for a closed line.
+pub fn polygon(points: [Point]) -> Text { "M{points.map(at => pair(at)).join(" ")}Z" }
+
 // Returns the path data for a line through these points, with its bends rounded.
 pub fn bent_line(points: [Point]) -> Text {
   var path = "M{pair(points[0])}"

@@ -1,0 +1,63 @@
+// Lists a language's words below its map, each with its meanings.
+import markup
+import unicode
+import ./atlas { Atlas, line_height, page_margin }
+import ./geometry { Point, point }
+import ./lettering
+import ./regions { Region }
+import ./svg { number }
+
+const font_size = 13.0
+const min_column_width = 170.0
+const gutter = 16.0
+const row_gap = 8.0
+const gloss_color = "#4a5058"
+
+pub data Legend { body: Html, bottom: F64 }
+
+data Line { text: Text, color: Text, weight: Text }
+
+pub fn draw(atlas: Atlas, regions: [Region], top: F64) -> Legend {
+  entries =
+    regions.sorted_by(region => unicode.name_key(region.name())).map(region => entry(atlas, region))
+  var widest = min_column_width
+  for line in entries.flat_map(lines => lines) {
+    widest = max(widest, lettering.bold_width(line.text, font_size))
+  }
+
+  room = atlas.width() - 2.0 * page_margin + gutter
+  columns = (room / (widest + gutter)).floor().to_int_clamped(1, max(entries.size, 1))
+  var parts = List<Html>(), y = top
+  for row in entries.chunks(columns) {
+    var bottom = y
+    for column, lines in row {
+      for at, line in lines {
+        baseline = y + F64(at + 1) * line_height
+        parts.push(draw_line(line, point(page_margin + F64(column) * (widest + gutter), baseline)))
+        bottom = max(bottom, baseline)
+      }
+    }
+
+    y = bottom + row_gap
+  }
+
+  Legend {
+    body: "<g class=\"legend\" font-size=\"{number(font_size)}\">\n{parts}</g>\n",
+    bottom: y,
+  }
+}
+
+fn entry(atlas: Atlas, region: Region) -> List<Line> {
+  gloss = region.meanings.map(meaning => atlas.lexicon.meanings[meaning]).join("; ")
+  wrap(region.name()).map(text => Line { text, color: region.color, weight: "bold" })
+    + wrap(gloss).map(text => Line { text, color: gloss_color, weight: "normal" })
+}
+
+fn wrap(text: Str) -> List<Text> { lettering.wrap(text, font_size, min_column_width - gutter) }
+
+fn draw_line(line: Line, at: Point) -> Html {
+  """
+    <text x="{number(at.x)}" y="{number(at.y)}" fill="{line.color}" font-weight="{line.weight}">{line.text}</text>
+
+    """
+}
