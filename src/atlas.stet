@@ -17,8 +17,8 @@ const max_name_width = 110.0
 const heading_height = 64.0
 const min_page_width = 480.0
 
-// The room for outlines and their labels, outside the outermost boxes.
-const map_margin = 60.0
+// The room for outlines and their tags, outside the outermost boxes.
+const map_margin = 64.0
 
 // `mark` is the place for the link's mark or number.
 pub data Road { route: Route, mark: Point }

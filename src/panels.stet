@@ -9,6 +9,7 @@ import ./patches { Link }
 import ./regions { Region }
 import ./report
 import ./svg { Picture, number }
+import ./tags { Tag }
 
 const ink = "#22262b"
 const muted_ink = "#6b727a"
@@ -68,6 +69,10 @@ pub fn for_language(atlas: Atlas, language: Language) -> Picture {
     parts.push(meaning_box(atlas, meaning, covered.has(meaning)))
   }
 
+  for at, tag in tags.place(atlas, all.map(region => region.name()), traced) {
+    parts.push(word_tag(tag, all[at].color))
+  }
+
   glossary = legend.draw(atlas, all, atlas.frame.high().y)
   top = glossary.bottom + 16.0
   parts.push(glossary.body)
@@ -80,6 +85,14 @@ fn word_outline(region: Region, outline: Outline) -> Html {
   path = ([outline.outer] + outline.holes).map(ring => svg.polygon(ring.points)).join("")
   """
     <path class="word" d="{path}" fill="{region.color}" fill-opacity="0.1" fill-rule="evenodd" stroke="{region.color}" stroke-width="1.7" stroke-linejoin="round"><title>{region.name()}</title></path>
+
+    """
+}
+
+fn word_tag(tag: Tag, color: Str) -> Html {
+  area = tag.area
+  """
+    <g class="tag"><rect x="{number(area.low().x)}" y="{number(area.low().y)}" width="{number(area.size().x)}" height="{number(area.size().y)}" rx="{number(area.half.y)}" fill="{color}"/><text x="{number(area.center.x)}" y="{number(area.center.y + 4.3)}" font-size="{number(tags.font_size)}" font-weight="bold" text-anchor="middle" fill="white">{tag.text}</text></g>
 
     """
 }

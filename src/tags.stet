@@ -1,0 +1,90 @@
+// Hangs each word's name on its outline, where it hides the least.
+import unicode
+import ./atlas { Atlas }
+import ./geometry { Point, Rect, Segment, point }
+import ./lettering
+import ./outlines { Outline }
+import ./routes { Route }
+
+pub const font_size = 13.0
+const radius = 9.0
+
+// How far a tag reaches in over its outline.
+const bite = 2.5
+
+// The legend has the rest of a longer name.
+const max_columns = 24
+
+// What it costs to cover each kind of thing. A tag at the top of its outline is otherwise free.
+const text_cost = 1000.0
+const link_cost = 30.0
+const outline_cost = 6.0
+
+pub data Tag { text: Text, area: Rect }
+
+// Takes a name for each outline.
+pub fn place(atlas: Atlas, names: [Text], outlines: [Outline]) -> List<Tag> {
+  require names.size == outlines.size
+
+  marks = atlas.roads.map((_, road) => Rect { center: road.mark, half: point(5.0, 5.0) })
+  links = atlas.roads.values().flat_map(road => road.route.segments())
+  extents = outlines.map(outline => Rect.around(outline.outer.points))
+  var texts = atlas.boxes + marks, tags = List<Tag>()
+  for at, outline in outlines {
+    text = unicode.truncate(names[at], max_columns)
+    half = point(max(lettering.bold_width(text, font_size) / 2.0 + 5.0, radius), radius)
+
+    // Only what's near can be in the way.
+    near = extents[at].grown(2.0 * half.x)
+    var around = Surroundings {
+      texts: texts.filter(rect => rect.overlaps(near)),
+      links: links.filter(link => link.hits(near)),
+      outlines: [],
+    }
+
+    for other, extent in extents {
+      if other != at and extent.overlaps(near) {
+        around.outlines.push(outlines[other].outer.sides().filter(side => side.hits(near)))
+      }
+    }
+
+    best = spots(outline, half, atlas.frame)
+        .min_by(spot => spot.awkwardness + around.cost(spot.area))
+      else panic("an outline is longer than a step")
+    texts.push(best.area)
+    tags.push(Tag { text, area: best.area })
+  }
+
+  tags
+}
+
+data Surroundings { texts: List<Rect>, links: List<Segment>, outlines: List<List<Segment>> }
+
+fn Surroundings.cost(self, area: Rect) -> F64 {
+  room = area.grown(2.0)
+  text_cost * F64(@texts.count(text => text.overlaps(room)))
+    + link_cost * F64(@links.count(link => link.hits(room)))
+    + outline_cost * F64(@outlines.count(sides => sides.any(side => side.hits(room))))
+}
+
+data Spot { area: Rect, awkwardness: F64 }
+
+// Returns places all around the outside of the outline, where a tag would just bite into it.
+fn spots(outline: Outline, half: Point, frame: Rect) -> List<Spot> {
+  length = outline.outer.sides().sum(side => side.length())
+  steps = Route { points: outline.outer.points }.steps(max(length / 80.0, 6.0))
+  middle = Rect.around(steps).center
+  limits = Rect { center: frame.center, half: frame.half - half }
+  List.filled_by(steps.size - 2, at => {
+    // Outer edges are traced so that this points out.
+    outward = (steps[at] - steps[at + 2]).perpendicular().normalize_or_zero()
+
+    // Above or below, the tag touches with its middle, and at the side with its end.
+    slide = point((2.0 * outward.x).clamp(-1.0, 1.0) * (half.x - radius), 0.0)
+    center = steps[at + 1] + outward.scale(radius - bite) + slide
+    Spot {
+      area: Rect { center: center.max(limits.low()).min(limits.high()), half },
+      awkwardness: 1.0 + outward.y + 2.0 * outward.x.abs() + (center.x - middle.x).abs() / 100.0,
+    }
+  })
+}

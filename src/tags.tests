@@ -1,0 +1,36 @@
+import ./regions
+import ./samples
+
+const trees: Str = embed "../examples/trees.csv"
+
+fn tags_for(atlas: Atlas, language: Int) -> List<(Tag, Outline)> {
+  all = regions.of(atlas.lexicon.words.filter(word => word.language == language))
+  traced = all.map(region => outlines.around(atlas, region.meanings, region.padding))
+  placed = place(atlas, all.map(region => region.name()), traced)
+  List.filled_by(placed.size, at => (placed[at], traced[at]))
+}
+
+test "a tag touches its own outline, and stays on the page" (seed: u64) {
+  atlas = samples.atlas_for(samples.random_list(seed))
+  for (tag, outline) in tags_for(atlas, 0) {
+    expect outline.outer.sides().any(side => side.hits(tag.area))
+    page = atlas.frame.grown(0.01)
+    expect page.holds(tag.area.low()) and page.holds(tag.area.high())
+  }
+}
+
+test "where there's room, tags hide no text and no link" {
+  atlas = samples.atlas_for(trees)
+  for language in 0..atlas.lexicon.languages.size {
+    areas = tags_for(atlas, language).map(((tag, _)) => tag.area)
+    for at, area in areas {
+      expect not (atlas.boxes + areas[..at]).any(other => other.overlaps(area))
+      expect not atlas.roads.any((_, road) => road.route.segments().any(line => line.hits(area)))
+    }
+  }
+}
+
+test "a very long word is cut short" {
+  atlas = samples.atlas_for("language,word,meanings\nA,{"a".repeat(99)},b")
+  expect tags_for(atlas, 0)[0].0.text == "{"a".repeat(23)}…"
+}
