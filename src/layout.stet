@@ -4,6 +4,8 @@ import random { Rng }
 import ./geometry { Point, Rect, Segment, point }
 import ./stress { Edge }
 
+part tangles
+
 // The space around a box that belongs to it. Outlines fit in there, and other links stay out.
 pub const clearance = 30.0
 
@@ -13,9 +15,10 @@ const gap = 2.0 * clearance + 4.0
 // The usual space between two linked boxes.
 const link_length = 96.0
 
-// The search for a tidy layout is shorter for a large network, to keep to about this many steps.
-const effort = 4_000_000
-const max_attempts = 24
+// The searches for a tidy layout are shorter for a large network, to keep their time in bounds.
+const effort = 100_000_000
+const max_starts = 24
+const max_nudges = 400
 
 // Takes the size of each box. The result is the same on every run.
 pub fn arrange(sizes: [Point], edges: [Edge]) -> List<Rect> {
@@ -55,43 +58,26 @@ fn islands(node_count: Size, edges: [Edge]) -> List<Island> {
   by_root.values().sorted_by(island => -island.members.size)
 }
 
-// Tries several random starts, and keeps the least tangled.
+// Tries several random starts, and improves the least tangled.
 fn arrange_island(boxes: [Rect], edges: [Edge], edit rng: Rng) -> List<Rect> {
   springs = stress.springs(boxes.size, edges)
   mean_half =
     point(boxes.sum(box => box.half.x), boxes.sum(box => box.half.y)).scale(1.0 / F64(boxes.size))
-  unit = mean_half.scale(2.0) + point(link_length, link_length)
-  attempt_count = (effort / (30 * (boxes.size + edges.size).pow(2))).clamp(1, max_attempts)
-  attempts = List.filled_by(attempt_count, _ => {
+
+  // Where there are more links than meanings, they need more room to pass.
+  density = max(F64(edges.size) / F64(boxes.size), 1.0)
+  unit = (mean_half.scale(2.0) + point(link_length, link_length)).scale(density.sqrt())
+  affordable = effort / (boxes.size + edges.size).pow(2)
+  starts = List.filled_by((affordable / 100).clamp(1, max_starts), _ => {
     var placed = copy boxes
     for i, at in stress.place(boxes.size, springs, edit rng) { placed[i].center = at.times(unit) }
     spread(edit placed)
     placed
   })
 
-  attempts.min_by(placed => tangle(placed, edges)) else panic("there's at least one attempt")
-}
-
-// Counts the crossings, and the boxes that are in a link's way.
-fn tangle(boxes: [Rect], edges: [Edge]) -> Int {
-  lines = edges.map(edge => line(boxes, edge))
-  var total = 0
-  for at, edge in edges {
-    total += lines[..at].count(other => other.crosses(lines[at]))
-    for node in 0..boxes.size {
-      if is_in_way(boxes, node, edge) { total += 1 }
-    }
-  }
-
-  total
-}
-
-fn line(boxes: [Rect], edge: Edge) -> Segment {
-  Segment { from: boxes[edge.0].center, to: boxes[edge.1].center }
-}
-
-fn is_in_way(boxes: [Rect], node: Size, edge: Edge) -> Bool {
-  node != edge.0 and node != edge.1 and line(boxes, edge).hits(boxes[node].grown(clearance))
+  var best = starts.min_by(placed => tangle(placed, edges)) else panic("there's at least one start")
+  untangle(edit best, edges, unit, min(affordable, max_nudges), edit rng)
+  best
 }
 
 // Moves the boxes until all are a gap apart. Pushing alone can jam, so the whole also grows.

@@ -52,3 +52,30 @@ test "meanings with no links are set in a block, not in one long row" {
   extent = Rect.around_all(arrange(same_sizes(100), [])).size()
   expect extent.y < extent.x < 3.0 * extent.y
 }
+
+test "four meanings that are all linked need no bent link" {
+  edges: List<Edge> = [(0, 1), (0, 2), (0, 3), (1, 2), (1, 3), (2, 3)]
+  boxes = arrange(same_sizes(4), edges)
+  for node in 0..4 { expect not edges.any(edge => is_in_way(boxes, node, edge)) }
+}
+
+test "a box is moved out of a link's way" {
+  var rng = random.new(0)
+  var boxes = [0.0, 200.0, 400.0].map(x => Rect { center: point(x, 0.0), half: point(30.0, 13.0) })
+  edges: List<Edge> = [(0, 1), (0, 2)]
+  expect tangle(boxes, edges) == obstacle_cost
+  untangle(edit boxes, edges, point(150.0, 120.0), 80, edit rng)
+  expect tangle(boxes, edges) == 0
+  expect_apart(boxes)
+}
+
+test "a crossing is undone if a short move will do it" {
+  var rng = random.new(0)
+  var boxes = [point(-300.0, 0.0), point(300.0, 0.0), point(0.0, 200.0), point(0.0, -50.0)].map(
+    center => Rect { center, half: point(30.0, 13.0) }
+  )
+  edges: List<Edge> = [(0, 1), (2, 3)]
+  expect tangle(boxes, edges) > 0
+  untangle(edit boxes, edges, point(150.0, 120.0), max_nudges, edit rng)
+  expect tangle(boxes, edges) == 0
+}
