@@ -9,17 +9,21 @@ import ./lexicon { Lexicon }
 import ./network
 import ./panels
 import ./report
+import ./sheet
 import ./svg { Picture }
 
 // Infers a network of meanings from the words that cover them in different languages.
 data Options {
   words: cli.FileOrDash,  // a CSV or TSV file with the columns language, word and meanings
   out: cli.File?,         // save the SVG panels in this folder
+  sheet: cli.File?,       // save all the panels side by side in this SVG file
 }
 
-Options is cli.Cli { words as "WORDS", out as "-o --out FOLDER" }
+Options is cli.Cli {
+  words as "WORDS", out as "-o --out FOLDER", sheet as "--sheet FILE"
+}
 
-type Failure = bad_input(Text) | read_failed(Text) | write_failed(Text)
+type Failure = bad_options(Text) | bad_input(Text) | read_failed(Text) | write_failed(Text)
 
 fn read_lexicon(file: cli.FileOrDash) -> Lexicon {
   bytes = io.reader_or_stdin(file.path()).read_all() catch e { fail Failure.read_failed("{e}") }
@@ -43,7 +47,22 @@ fn save_panels(folder: Path, atlas: Atlas) {
   }
 }
 
+fn save_sheet(path: Path, atlas: Atlas) {
+  languages = List.filled_by(atlas.lexicon.languages.size, at => panels.for_language(atlas, at))
+  save(path, sheet.of(panels.map_title, [panels.overview(atlas)] + languages))
+}
+
+fn would_replace_input(options: Options) -> Bool {
+  input = options.words.path() else return false
+  output = options.sheet else return false
+  io.is_same_file(input, output.path()) catch e { fail Failure.read_failed("{e}") }
+}
+
 fn run(options: Options) {
+  if would_replace_input(options) {
+    fail Failure.bad_options("--sheet would replace the list of words")
+  }
+
   parsed = read_lexicon(options.words)
   inferred = network.infer(parsed.words)
   write_results(options, parsed, inferred) catch e { fail Failure.write_failed("{e}") }
@@ -51,7 +70,12 @@ fn run(options: Options) {
 
 // The table comes last, so that a reader that stops early doesn't cost the pictures.
 fn write_results(options: Options, parsed: Lexicon, inferred: network.Network) {
-  if options.out is some(folder) { save_panels(folder.path(), Atlas(parsed, inferred)) }
+  if options.out is not none or options.sheet is not none {
+    atlas = Atlas(parsed, inferred)
+    if options.out is some(folder) { save_panels(folder.path(), atlas) }
+    if options.sheet is some(file) { save_sheet(file.path(), atlas) }
+  }
+
   io.with_stdout(add => add(report.text(parsed, inferred)))
 }
 
@@ -64,7 +88,7 @@ fn main() -> u8 {
   run(options) catch failure {
     return match failure {
       :bad_input(message) => report_error(1, message)
-      :read_failed(message) => report_error(2, message)
+      :bad_options(message) | :read_failed(message) => report_error(2, message)
       :write_failed(message) => report_error(3, message)
     }
   }

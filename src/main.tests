@@ -61,3 +61,27 @@ test "a folder that can't be made is reported" with scenarios {
     expect run_command("trees.csv --out taken") == refusal(3, "\"taken\": it isn't a folder")
   })
 }
+
+test "a sheet has the network and every language" with scenarios {
+  with_tool(() => {
+    expect run_command("trees.csv --sheet all.svg") == CommandResult { stdout: tree_links }
+    expect read_file("all.svg") is some(file) and file.count("translate(") == 9
+  })
+}
+
+test "a sheet never replaces the list of words" with scenarios {
+  with_tool(() => {
+    expect run_command("trees.csv --sheet ./trees.csv")
+      == refusal(2, "--sheet would replace the list of words")
+    expect read_file("trees.csv") == trees
+  })
+}
+
+test "the order of the rows changes nothing that's printed or drawn" with scenarios {
+  with_tool(() => {
+    rows = trees.lines()
+    write_file("reversed.csv", "{rows[0]}\n{rows[1..].reversed().join("\n")}")
+    expect run_command("reversed.csv --sheet a.svg") == run_command("trees.csv --sheet b.svg")
+    expect read_file("a.svg") is some(file) and read_file("b.svg") == file
+  })
+}

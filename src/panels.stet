@@ -11,6 +11,8 @@ import ./report
 import ./svg { Picture, number }
 import ./tags { Tag }
 
+pub const map_title = "Shared meanings"
+
 const ink = "#22262b"
 const muted_ink = "#6b727a"
 const faint_ink = "#a4aab1"
@@ -20,8 +22,7 @@ const note_size = 12.0
 
 // The network by itself, with each link's support.
 pub fn overview(atlas: Atlas) -> Picture {
-  title = "Shared meanings"
-  var parts = [heading(title, report.summary(atlas.lexicon, atlas.network))] + links(atlas)
+  var parts = [heading(map_title, report.summary(atlas.lexicon, atlas.network))] + links(atlas)
   for link, road in atlas.roads {
     evidence = atlas.network.candidates[link]
     parts.push(
@@ -43,7 +44,11 @@ pub fn overview(atlas: Atlas) -> Picture {
     )
   )
   parts.push(mark_key(top + 28.0, "Only one language supports this link.", is_filled: true))
-  Picture { title, size: point(atlas.width(), top + 28.0 + page_margin), body: Html.join(parts) }
+  Picture {
+    title: map_title,
+    size: point(atlas.width(), top + 28.0 + page_margin),
+    body: Html.join(parts),
+  }
 }
 
 // The same network, with one language's words outlined on it.
