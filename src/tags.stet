@@ -8,6 +8,7 @@ import ./routes { Route }
 
 pub const font_size = 13.0
 const radius = 9.0
+const breathing_room = 2.0
 
 // How far a tag reaches in over its outline.
 const bite = 2.5
@@ -28,46 +29,58 @@ pub fn place(atlas: Atlas, names: [Text], outlines: [Outline]) -> List<Tag> {
 
   marks = atlas.roads.map((_, road) => Rect { center: road.mark, half: point(5.0, 5.0) })
   links = atlas.roads.values().flat_map(road => road.route.segments())
-  extents = outlines.map(outline => Rect.around(outline.outer.points))
+  borders = outlines.map(outline => Border {
+    extent: Rect.around(outline.outer.points),
+    sides: outline.outer.sides(),
+  })
+
   var texts = atlas.boxes + marks, tags = List<Tag>()
   for at, outline in outlines {
     text = unicode.truncate(names[at], max_columns)
     half = point(max(lettering.bold_width(text, font_size) / 2.0 + 5.0, radius), radius)
 
     // Only what's near can be in the way.
-    near = extents[at].grown(2.0 * half.x)
-    var around = Surroundings {
-      texts: texts.filter(rect => rect.overlaps(near)),
-      links: links.filter(link => link.hits(near)),
-      outlines: [],
+    near = borders[at].extent.grown(2.0 * half.x)
+    near_texts = texts.filter(rect => rect.overlaps(near))
+    near_links = links.filter(link => link.hits(near))
+    var choices = spots(outline, half, atlas.frame)
+    for edit spot in choices {
+      room = spot.area.grown(breathing_room)
+      spot.cost += text_cost * F64(near_texts.count(rect => rect.overlaps(room)))
+      spot.cost += link_cost * F64(near_links.count(link => link.hits(room)))
     }
 
-    for other, extent in extents {
-      if other != at and extent.overlaps(near) {
-        around.outlines.push(outlines[other].outer.sides().filter(side => side.hits(near)))
-      }
-    }
-
-    best = spots(outline, half, atlas.frame)
-        .min_by(spot => spot.awkwardness + around.cost(spot.area))
-      else panic("an outline is longer than a step")
-    texts.push(best.area)
-    tags.push(Tag { text, area: best.area })
+    area = cheapest(choices, borders, own: at)
+    texts.push(area)
+    tags.push(Tag { text, area })
   }
 
   tags
 }
 
-data Surroundings { texts: List<Rect>, links: List<Segment>, outlines: List<List<Segment>> }
+data Border { extent: Rect, sides: List<Segment> }
 
-fn Surroundings.cost(self, area: Rect) -> F64 {
-  room = area.grown(2.0)
-  text_cost * F64(@texts.count(text => text.overlaps(room)))
-    + link_cost * F64(@links.count(link => link.hits(room)))
-    + outline_cost * F64(@outlines.count(sides => sides.any(side => side.hits(room))))
+fn Border.hits(self, area: Rect) -> Bool {
+  @extent.overlaps(area) and @sides.any(side => side.hits(area))
 }
 
-data Spot { area: Rect, awkwardness: F64 }
+// Adds the cost of covering other outlines. That's slow, so it stops when no spot left can win.
+fn cheapest(choices: [Spot], borders: [Border], own: Size) -> Rect {
+  var best = Spot { ..choices[0], cost: F64.infinity() }
+  for spot in choices.sorted_by(choice => choice.cost) {
+    if spot.cost >= best.cost { break }
+    var cost = spot.cost
+    for at, border in borders {
+      if at != own and border.hits(spot.area.grown(breathing_room)) { cost += outline_cost }
+    }
+
+    if cost < best.cost { best = Spot { ..spot, cost } }
+  }
+
+  best.area
+}
+
+data Spot { area: Rect, cost: F64 }
 
 // Returns places all around the outside of the outline, where a tag would just bite into it.
 fn spots(outline: Outline, half: Point, frame: Rect) -> List<Spot> {
@@ -84,7 +97,7 @@ fn spots(outline: Outline, half: Point, frame: Rect) -> List<Spot> {
     center = steps[at + 1] + outward.scale(radius - bite) + slide
     Spot {
       area: Rect { center: center.max(limits.low()).min(limits.high()), half },
-      awkwardness: 1.0 + outward.y + 2.0 * outward.x.abs() + (center.x - middle.x).abs() / 100.0,
+      cost: 1.0 + outward.y + 2.0 * outward.x.abs() + (center.x - middle.x).abs() / 100.0,
     }
   })
 }
