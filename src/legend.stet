@@ -48,9 +48,24 @@ pub fn draw(atlas: Atlas, regions: [Region], top: F64) -> Legend {
 }
 
 fn entry(atlas: Atlas, region: Region) -> List<Line> {
-  gloss = region.meanings.map(meaning => atlas.lexicon.meanings[meaning]).join("; ")
+  names = region.meanings.map(meaning => atlas.lexicon.meanings[meaning])
   wrap(region.name()).map(text => Line { text, color: region.color, weight: "bold" })
-    + wrap(gloss).map(text => Line { text, color: gloss_color, weight: "normal" })
+    + gloss(names).map(text => Line { text, color: gloss_color, weight: "normal" })
+}
+
+// Joins the meanings into lines, and splits one only if it's too long for a line of its own.
+fn gloss(meanings: [Text]) -> List<Text> {
+  var lines = List<Text>()
+  for at, meaning in meanings {
+    item = if at + 1 < meanings.size { "{meaning};" } else { meaning }
+    if edit lines.last() is some(line) and wrap("{line} {item}").size == 1 {
+      line.add(" {item}")
+    } else {
+      lines.append(wrap(item))
+    }
+  }
+
+  lines
 }
 
 fn wrap(text: Str) -> List<Text> { lettering.wrap(text, font_size, min_column_width - gutter) }
@@ -61,3 +76,6 @@ fn draw_line(line: Line, at: Point) -> Html {
 
     """
 }
+
+expect gloss(["large forest", "small forest", "wood"]) == ["large forest;", "small forest; wood"]
+expect gloss(["a bundle of sticks for the fire"]).size == 2
