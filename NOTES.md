@@ -29,3 +29,13 @@
 - Links are tried for removal in the opposite order: least support first.
 - Languages and meanings that differ only in case are the same, and are shown in the spelling that
   sorts first. Words that differ in case are different, since some transcriptions depend on it.
+- Words of one language that cover the very same meanings share one outline. An outline has a hole
+  where the word's links run around a meaning that it doesn't cover.
+- A name on an outline is cut at 24 characters. The list below the map has it in full.
+- A panel's file is named after its language in lower case, with hyphens for spaces and punctuation.
+  If that name is taken, it gets `-2`, `-3` and so on.
+- `--out` makes its folder and replaces the files that it writes, but removes none. So the panel of
+  a language that was dropped from the list stays there, with the old layout.
+- `--sheet` refuses to replace the list of words.
+- A row that lacks its language, word or meanings is an error, unless the whole row is blank. So is a list
+  with no words.

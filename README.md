@@ -1,4 +1,70 @@
 # Map of Shared Meanings
 
-A command that infers a sparse network of meanings from the words that cover them in different
-languages. SPEC.md describes it.
+Danish *træ* means both tree and wood, while German *Holz* joins wood with firewood. Given the
+meanings of words in many languages, this command infers a sparse network of meanings in which every
+word covers one connected patch. It adds links greedily, removes those that prove unnecessary, and
+then draws each language's words on the same map.
+
+## Running it
+
+Build it with `stet build`, and then:
+
+    tmp/main examples/trees.csv                        # prints the links
+    tmp/main examples/trees.csv --out tmp/maps         # also saves network.svg, danish.svg and so on
+    tmp/main examples/indefinites.csv --sheet tmp/all.svg   # also saves all the panels in one SVG
+
+The first prints:
+
+    8 languages, 37 words, 7 meanings, 6 links
+
+    support  meaning       meaning
+          5  large forest  small forest
+          5  tree          wood
+          4  firewood      wood
+          3  small forest  wood
+          2  stick         tree
+          1  fire          firewood      only Warlpiri
+
+The input is a CSV or TSV file in UTF-8, or `-` for standard input. It needs these three columns, in
+any order, and may have others. Semicolons separate a word's meanings, or each can have its own row.
+The lists in examples/ are simplified illustrations, not data to cite.
+
+    language,word,meanings
+    Danish,træ,tree; wood
+    German,Holz,wood; firewood
+
+The exit code is 1 for a mistake in the list, 2 for a wrong option or a file that can't be read, and
+3 if something can't be written.
+
+## Reading a panel
+
+- Each word has a colored outline with its name on it, and is listed below the map. Meanings that
+  the language has no word for are faint.
+- A link's *support* is the number of languages with a word that covers both of its ends. Thicker
+  links have more, and network.svg gives the numbers.
+- A link that only one language supports is dashed and has a red diamond. The diamond is filled in
+  that language's panel, and hollow in the other languages'. In a browser, point at the link to see
+  which language it is.
+
+The map reads best with up to a few dozen meanings. Links for 200,000 words take about a second to
+infer, but a tangled map of 1,000 meanings takes a second or more for each panel.
+
+## What's proved and what's tested
+
+Proved of the inferred network, for any list of words:
+
+- There's a path of links between any two meanings of a word, through only meanings that it covers.
+- Without any one of the links, that would be false for some word.
+- A link's supporters are exactly the languages with a word that covers both of its ends, as a set,
+  so each counts once.
+
+The proofs cover runs that finish. They don't say that the network is the smallest possible, and a
+greedy search doesn't always find that one.
+
+Only tested:
+
+- Reading the list, and that the order of its rows has no effect.
+- That the links are chosen in the greedy order, which is compared with a slow model.
+- The table and the pictures: that they show the network's links, support and marks, that meanings
+  keep their places, that boxes don't overlap and links go around them, and that an outline holds
+  just its word's meanings.
