@@ -49,12 +49,7 @@ pub fn gather(words: [Word]) -> Candidates {
   claim names_supporters(result, words)
 
   var candidates = Candidates()
-  for at, word in words {
-    invariant cites_covering_words(candidates, words[..at])
-    invariant names_supporters(candidates, words[..at])
-
-    add_word(edit candidates, word, at)
-  }
+  for at, word in words { add_word(edit candidates, word, at) }
 
   candidates
 }
@@ -99,10 +94,6 @@ fn links_within(word: Word) -> List<Link> {
 
   var links = List<Link>()
   for i, low in word.meanings {
-    invariant every link: Link {
-      links.has(link) == (covers(word, link) and word.meanings[..i].has(link.low))
-    }
-
     for j, high in word.meanings {
       invariant every link: Link {
         links.has(link)

@@ -40,7 +40,7 @@ pub spec fn is_connected(links: Set<Link>, word: [Meaning]) -> Bool {
   }
 }
 
-// For each of a word's meanings, the one that stands for its patch.
+// For each of a word's meanings, its leader: the one that stands for its patch.
 pub type Patches = Map<Meaning, Meaning>
 
 pub fn find(links: Set<Link>, word: [Meaning]) -> Patches {
@@ -51,24 +51,16 @@ pub fn find(links: Set<Link>, word: [Meaning]) -> Patches {
   }
 
   var patches = Patches()
-  for at, meaning in word {
-    invariant every m: Meaning { patches.has(m) == word[..at].has(m) }
-    invariant leads_to_leaders(links, word, patches)
-
+  for meaning in word {
     proof joins_itself(links, word, meaning)
     patches[meaning] = meaning
   }
 
   for i, a in word {
-    invariant every m: Meaning { patches.has(m) == word.has(m) }
+    // A path leads from each meaning to its leader, so two with the same leader are joined.
     invariant leads_to_leaders(links, word, patches)
-    invariant every x in 0..i {
-      every y in 0..x { agrees(links, patches, word[x], word[y]) }
-    }
 
     for j in 0..i {
-      invariant every m: Meaning { patches.has(m) == word.has(m) }
-      invariant leads_to_leaders(links, word, patches)
       invariant every x in 0..i {
         every y in 0..x { agrees(links, patches, word[x], word[y]) }
       }

@@ -32,8 +32,6 @@ proof fn adding_settles(before: Set<Link>, after: Set<Link>, words: [Word], link
     every a: Size, b: Size {
       if is_joined(before, word.meanings, a, b) { is_joined(after, word.meanings, a, b) }
     }
-  } by {
-    patches.stays_joined(before, after, word.meanings)
   }
 
   prove every word in words {
@@ -51,7 +49,6 @@ proof fn settled_links_connect(links: Set<Link>, words: [Word]) {
     prove every a in word.meanings {
       every b in word.meanings { is_joined(links, word.meanings, a, b) }
     } by {
-      prove is_settled(links, words, Link.between(a, b))
       patches.joins_itself(links, word.meanings, a)
       if b < a { patches.joins_backward(links, word.meanings, b, a) }
     }

@@ -75,12 +75,6 @@ proof fn merging_keeps_leaders(
   joins_backward(links, word, a, b)
   joins_backward(links, word, b, before[b])
   joins_through(links, word, before[b], b, a)
-  joins_through(links, word, before[b], a, before[a])
-  prove every m: Meaning {
-    if before.get(m) == before.get(b) { is_joined(links, word, m, before[a]) }
-  } by {
-    joins_through(links, word, m, before[b], before[a])
-  }
 }
 
 proof fn path_stays_in_patch(
@@ -113,10 +107,6 @@ proof fn patches_are_exact(links: Set<Link>, word: [Meaning], patches: Patches) 
     }
   }
 
-  prove every a in word {
-    every b in word { agrees(links, patches, a, b) }
-  }
-
   prove every walk: Walk {
     if is_path(links, word, walk.path) {
       patches.get(walk.path[0]) == patches.get(walk.path[walk.path.size - 1])
@@ -143,13 +133,5 @@ pub proof fn stays_joined(before: Set<Link>, after: Set<Link>, word: [Meaning]) 
 
   claim every a: Meaning, b: Meaning {
     if is_joined(before, word, a, b) { is_joined(after, word, a, b) }
-  }
-
-  prove every walk: Walk {
-    if is_path(before, word, walk.path) {
-      is_joined(after, word, walk.path[0], walk.path[walk.path.size - 1])
-    }
-  } by {
-    path_joins(after, word, walk)
   }
 }
