@@ -33,8 +33,9 @@ pub fn place(node_count: Size, take all: List<Spring>, edit rng: Rng) -> List<Po
   var points = List.filled_by(node_count, _ => point(rng.float(), rng.float()))
   longest = all.max_by(spring => spring.hops) else return points
 
-  // At first even the weakest spring gets its way entirely, and then the steps shrink.
-  var step = longest.hops * longest.hops
+  // For several rounds even the weakest spring gets its way entirely, and then the steps shrink.
+  // The paper shrinks them at once, which can leave a small graph that started flat half unfolded.
+  var step = 10.0 * longest.hops * longest.hops
   cooling = (last_step / step).pow(1.0 / F64(rounds - 1))
   for _ in 0..rounds {
     rng.shuffle(edit all)

@@ -9,11 +9,17 @@ test "springs count the links on the shortest path" {
 
 test "a single node is placed" { expect placed(1, [], 0).size == 1 }
 
-test "a triangle gets equal sides" (seed: u64) {
+fn expect_equal_sides(seed: u64) {
   points = placed(3, [(0, 1), (1, 2), (0, 2)], seed)
   for i in 0..3 {
     expect ((points[i] - points[(i + 1) % 3]).length() - 1.0).abs() < 0.01
   }
+}
+
+test "a triangle gets equal sides" (seed: u64) { expect_equal_sides(seed) }
+
+test "a triangle that's slow to unfold gets equal sides too" {
+  expect_equal_sides(9565710508260359363)
 }
 
 test "a chain is stretched out from side to side" {
