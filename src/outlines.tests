@@ -35,12 +35,7 @@ test "a word that surrounds another meaning has a hole there" {
 }
 
 test "outlines are exact in a tangle where everything is linked to everything" {
-  var rows = "language,word,meanings\n"
-  for a in 0..9 {
-    for b in 0..a { rows.add("A,{a}-{b},{a};{b}\n") }
-  }
-
-  atlas = samples.atlas_for(rows)
+  atlas = samples.atlas_for(samples.all_linked(9))
   for bits in 1..512 by 7 {
     meanings = List.filled_by(9, i => Size(i)).filter(i => (bits >> i) & 1 == 1)
     expect_exact(atlas, meanings, around(atlas, meanings, max_padding))

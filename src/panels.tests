@@ -49,3 +49,12 @@ test "names can't add markup" {
   expect not file.contains("<script>") and not file.contains("<b>") and not file.contains("\u{1}")
   expect file.contains("x&amp;y") and file.count("</svg>") == 1
 }
+
+test "a link is drawn along its route, around the boxes in its way" {
+  atlas = samples.atlas_for(samples.all_linked(9))
+  file = each(overview(atlas), for_language(atlas, 0)).file()
+  expect atlas.roads.any((_, road) => road.route.points.size > 2)
+  for _, road in atlas.roads {
+    expect file.contains("d=\"{svg.bent_line(road.route.points)}\"")
+  }
+}

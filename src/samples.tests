@@ -25,6 +25,16 @@ pub fn random_list(seed: u64) -> Text {
   text
 }
 
+// One language has a word for each pair of meanings, so links have to cross and bend.
+pub fn all_linked(meaning_count: Size) -> Text {
+  var text = "language,word,meanings\n"
+  for a in 0..meaning_count {
+    for b in 0..a { text.add("A,{a}-{b},{a};{b}\n") }
+  }
+
+  text
+}
+
 pub fn random_lexicon(seed: u64) -> Lexicon { lexicon.parse(random_list(seed)) }
 
 pub fn atlas_for(list: Str) -> Atlas {

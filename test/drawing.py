@@ -1,0 +1,116 @@
+"""Reads a saved panel as the shapes that a viewer would show. It knows nothing of the program's code."""
+import functools
+import re
+from typing import NamedTuple
+
+SVG = "{http://www.w3.org/2000/svg}"
+
+# Any other, such as transform or opacity, could move or hide a shape without this reader noticing.
+KNOWN_ATTRIBUTES = set(
+    """class d x y width height rx cx cy r fill fill-opacity fill-rule stroke stroke-width
+    stroke-dasharray stroke-linejoin font-size font-weight text-anchor""".split()
+)
+KNOWN_TAGS = {SVG + tag for tag in ("g", "path", "rect", "circle", "text", "title")}
+
+CURVE_STEPS = 8
+
+
+class Box(NamedTuple):
+    left: float
+    top: float
+    right: float
+    bottom: float
+
+    @staticmethod
+    def around(points):
+        xs, ys = zip(*points)
+        return Box(min(xs), min(ys), max(xs), max(ys))
+
+    def center(self):
+        return ((self.left + self.right) / 2, (self.top + self.bottom) / 2)
+
+    def holds(self, other):
+        return self.left <= other.left and other.right <= self.right and self.top <= other.top and other.bottom <= self.bottom
+
+    def overlaps(self, other):
+        return self.left < other.right and other.left < self.right and self.top < other.bottom and other.top < self.bottom
+
+    def is_hit_by(self, line):
+        left, top, right, bottom = self
+        for (x1, y1), (x2, y2) in zip(line, line[1:]):
+            if (x1 > left or x2 > left) and (x1 < right or x2 < right) and (y1 > top or y2 > top) and (y1 < bottom or y2 < bottom):
+                sides = [(x2 - x1) * (y - y1) - (y2 - y1) * (x - x1) for x in (left, right) for y in (top, bottom)]
+                if min(sides) <= 0 <= max(sides):
+                    return True
+        return False
+
+
+@functools.lru_cache(maxsize=4096)
+def trace(path):
+    """Returns the lines that path data draws, with each curve as short straight pieces."""
+    lines, at = [], (0, 0)
+    for command, numbers in re.findall(r"([A-Za-z])([^A-Za-z]*)", path):
+        points = [tuple(map(float, pair.split(","))) for pair in numbers.split()]
+        if command in "Zz":
+            lines[-1].append(lines[-1][0])
+        elif command == "Q":
+            bend, end = points
+            for t in (step / CURVE_STEPS for step in range(1, CURVE_STEPS + 1)):
+                lines[-1].append(tuple((1 - t) ** 2 * a + 2 * t * (1 - t) * b + t**2 * c for a, b, c in zip(at, bend, end)))
+        else:
+            assert command in "MmLl", path
+            if command in "Mm":
+                lines.append([])
+            for x, y in points:
+                at = (x, y) if command.isupper() else (at[0] + x, at[1] + y)
+                lines[-1].append(at)
+        at = lines[-1][-1]
+    return [line for line in lines if len(line) > 1]
+
+
+def fills(rings, point):
+    """Follows the even-odd rule."""
+    x, y = point
+    level = [(a, b) for ring in rings for a, b in zip(ring, ring[1:]) if (a[1] > y) != (b[1] > y)]
+    return sum(x < x1 + (x2 - x1) * (y - y1) / (y2 - y1) for (x1, y1), (x2, y2) in level) % 2 == 1
+
+
+def numbers(element, keys):
+    return [float(element.get(key)) for key in keys.split()]
+
+
+def title(element):
+    return element.find(SVG + "title").text
+
+
+def rect_of(group):
+    x, y, width, height = numbers(group.find(SVG + "rect"), "x y width height")
+    return Box(x, y, x + width, y + height)
+
+
+class Link(NamedTuple):
+    line: list
+    support: str
+
+
+class Panel:
+    def __init__(self, root):
+        self.elements = list(root)
+        for element in (each for child in root for each in child.iter()):
+            assert element.tag in KNOWN_TAGS and KNOWN_ATTRIBUTES.issuperset(element.keys()), element.attrib
+        assert root.get("viewBox") == f"0 0 {root.get('width')} {root.get('height')}"
+
+        self.title = title(root)
+        self.page = Box(0, 0, *numbers(root, "width height"))
+        self.boxes = {title(group): rect_of(group) for group in self.of_class("meaning")}
+        assert len(self.boxes) == len(self.of_class("meaning")), "a meaning is drawn twice"
+
+        self.links = {}
+        for path in self.of_class("link"):
+            a, b, support = re.fullmatch(r"(.+) – (.+): (.+)", title(path)).groups()
+            [line] = trace(path.get("d"))
+            self.links[frozenset((a, b))] = Link(line, support)
+        assert len(self.links) == len(self.of_class("link")), "a link is drawn twice"
+
+    def of_class(self, name):
+        return [element for element in self.elements if element.get("class") == name]

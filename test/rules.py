@@ -1,0 +1,114 @@
+"""Runs the built program, and checks the rules in NOTES.md against the files that it saves.
+
+`languages` maps each language to its words, and each word to its set of meanings.
+"""
+import itertools
+import math
+import os
+import subprocess
+import tempfile
+import xml.etree.ElementTree as ET
+
+from drawing import SVG, Box, Panel, fills, title, trace
+
+# Positions are written to a tenth of a pixel.
+ROUNDING = 0.2
+
+
+def run(rows):
+    """Returns what's printed, and the contents of each file that's saved."""
+    with tempfile.TemporaryDirectory(dir=".") as folder:
+        command = [os.environ["PROGRAM"], "-", "--out", folder, "--sheet", f"{folder}/sheet.svg"]
+        text = "".join(f"{row}\n" for row in ["language,word,meanings"] + rows)
+        printed = subprocess.run(command, input=text, encoding="utf-8", stdout=subprocess.PIPE, check=True).stdout
+        files = {}
+        for name in os.listdir(folder):
+            with open(f"{folder}/{name}", encoding="utf-8") as file:
+                files[name] = file.read()
+        return printed, files
+
+
+def check(languages):
+    """Returns the panel of the common network."""
+    _, files = run([f"{language},{form},{';'.join(sorted(word))}" for language, form, word in all_words(languages)])
+    assert files.keys() == {f"{name}.svg" for name in ["network", "sheet", *languages]}
+    assert len(ET.fromstring(files["sheet.svg"]).findall(SVG + "g")) == len(languages) + 1
+
+    overview = Panel(ET.fromstring(files["network.svg"]))
+    check_network(overview, languages)
+    check_nothing_is_in_the_way(overview)
+    lone = [link.support for link in overview.links.values() if link.support.startswith("only ")]
+    for language, words in languages.items():
+        panel = Panel(ET.fromstring(files[f"{language}.svg"]))
+        assert panel.title == language
+        assert panel.boxes == overview.boxes and panel.links == overview.links, f"rule 4: {language}"
+        check_meanings_are_named(panel)
+        check_outlines(panel, words)
+        is_filled = [mark.get("fill") != "white" for mark in panel.of_class("mark")]
+        assert is_filled == [support == f"only {language}" for support in lone], language
+
+    check_meanings_are_named(overview)
+    return overview
+
+
+def all_words(languages):
+    return [(language, form, word) for language, words in languages.items() for form, word in words.items()]
+
+
+def is_connected(word, links):
+    reached, waiting = set(), [min(word)]
+    while waiting:
+        at = waiting.pop()
+        reached.add(at)
+        waiting += [m for m in word - reached if frozenset((at, m)) in links]
+    return reached == word
+
+
+def check_network(panel, languages):
+    words = all_words(languages)
+    assert panel.boxes.keys() == {meaning for _, _, word in words for meaning in word}
+    assert all(is_connected(word, panel.links) for _, _, word in words), "rule 1"
+    for ends, link in panel.links.items():
+        covering = [(language, word) for language, _, word in words if ends <= word]
+        others = panel.links.keys() - {ends}
+        assert any(not is_connected(word, others) for _, word in covering), f"rule 2: {ends} is spare"
+        supporters = {language for language, _ in covering}
+        expected = f"only {min(supporters)}" if len(supporters) == 1 else f"{len(supporters)} languages"
+        assert link.support == expected, f"rule 3: {ends}"
+
+
+def check_nothing_is_in_the_way(panel):
+    for a, b in itertools.combinations(panel.boxes, 2):
+        assert not panel.boxes[a].overlaps(panel.boxes[b]), f"rule 6: {a} hides {b}"
+
+    for ends, link in panel.links.items():
+        extent = Box.around(link.line)
+        assert panel.page.holds(extent), f"{ends} leaves the page"
+        for meaning, box in panel.boxes.items():
+            if meaning in ends:
+                assert min(math.dist(box.center(), link.line[at]) for at in (0, -1)) < ROUNDING, f"{ends} misses {meaning}"
+            else:
+                assert not (box.overlaps(extent) and box.is_hit_by(link.line)), f"rule 6: {ends} runs through {meaning}"
+
+
+def check_meanings_are_named(panel):
+    for group in panel.of_class("meaning"):
+        box, lines = panel.boxes[title(group)], group.findall(SVG + "text")
+        assert panel.page.holds(box), title(group)
+        assert " ".join(line.text for line in lines) == title(group)
+        for line in lines:
+            assert abs(float(line.get("x")) - box.center()[0]) < ROUNDING, title(group)
+            assert box.top < float(line.get("y")) < box.bottom, title(group)
+
+
+def check_outlines(panel, words):
+    paths = [(form, path) for path in panel.of_class("word") for form in title(path).split(", ")]
+    assert sorted(form for form, _ in paths) == sorted(words), panel.title
+    for form, path in paths:
+        assert path.get("fill-rule") == "evenodd"
+        rings = trace(path.get("d"))
+        extent = Box.around(point for ring in rings for point in ring)
+        near = {meaning: box for meaning, box in panel.boxes.items() if box.overlaps(extent)}
+        held = {meaning for meaning, box in near.items() if fills(rings, box.center())}
+        assert held == words[form], f"rule 5: {form} in {panel.title}"
+        assert not any(box.is_hit_by(ring) for box in near.values() for ring in rings), f"rule 5: {form} cuts a box"

@@ -1,0 +1,37 @@
+#!/usr/bin/env python3
+"""Checks the rules on lists whose words join meanings at random, so that links have to cross and bend.
+
+To search further, give a range of seeds: PROGRAM=tmp/main test/tangled.py 1000 3000
+"""
+import random
+import sys
+
+import rules
+
+SEEDS = range(*map(int, sys.argv[1:])) if sys.argv[1:] else range(100)
+
+
+def make_languages(seed):
+    rng = random.Random(seed)
+    endings = ["", "", " with a long name", " " + "w" * 20]
+    meanings = [f"m{i}{rng.choice(endings)}" for i in range(rng.randint(4, rng.choice([12, 45])))]
+    language_count, languages = rng.choice([1, 2, 5, 15]), {}
+    for number in range(rng.randint(2, 3 * len(meanings))):
+        word = set(rng.sample(meanings, rng.choice([1, 2, 2, 2, 3, 4])))
+        form = f"w{number}" + "a" * rng.choice([0, 3, 6, 18])
+
+        # Most words are one language's own, and a few are shared by many.
+        for _ in range(rng.choice([1, 1, 1, 1, 1, 1, 2, 20])):
+            languages.setdefault(f"l{rng.randrange(language_count)}", {})[form] = word
+    return languages
+
+
+bent_count = 0
+for seed in SEEDS:
+    try:
+        overview = rules.check(make_languages(seed))
+    except AssertionError as error:
+        raise AssertionError(f"with seed {seed}") from error
+    bent_count += sum(len(link.line) > 2 for link in overview.links.values())
+
+assert bent_count > 0, "no link had a box in its way"
