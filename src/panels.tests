@@ -32,6 +32,14 @@ test "a mark is filled only in the panel of the link's one language" {
   expect marks.size == 1 and marks[0].contains("fill=\"white\"") == (language != 0)
 }
 
+test "only a link that one language supports is dashed" {
+  atlas = atlas_for("A,x,a;b\nA,y,a;b\nB,x,b;c\nC,x,b;c")
+  lines = lines_with(each(overview(atlas), for_language(atlas, each(0..3))).file(), "link")
+  expect lines.size == 2
+  expect lines[0].contains("stroke-dasharray=\"none\"><title>b – c: 2 languages")
+  expect lines[1].contains("stroke-dasharray=\"5 4\"><title>a – b: only A")
+}
+
 test "a meaning that the language has no word for is faint" {
   file = for_language(atlas_for("A,x,a;b\nB,x,b;c"), 0).file()
   expect lines_with(file, "meaning").map(line => line.contains(faint_ink)) == [false, false, true]

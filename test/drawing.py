@@ -88,9 +88,21 @@ def rect_of(group):
     return Box(x, y, x + width, y + height)
 
 
+def is_inked(color):
+    """Whether it stands out from the white page."""
+    return re.fullmatch("#[0-9a-f]{6}", color) and min(bytes.fromhex(color[1:])) < 0xC0
+
+
+def is_dashed(path):
+    pattern = path.get("stroke-dasharray", "none")
+    return pattern != "none" and all(1 <= float(length) <= 10 for length in pattern.split())
+
+
 class Link(NamedTuple):
     line: list
     support: str
+    width: float
+    is_dashed: bool
 
 
 class Panel:
@@ -108,8 +120,9 @@ class Panel:
         self.links = {}
         for path in self.of_class("link"):
             a, b, support = re.fullmatch(r"(.+) – (.+): (.+)", title(path)).groups()
+            assert is_inked(path.get("stroke")) and path.get("fill") == "none"
             [line] = trace(path.get("d"))
-            self.links[frozenset((a, b))] = Link(line, support)
+            self.links[frozenset((a, b))] = Link(line, support, float(path.get("stroke-width")), is_dashed(path))
         assert len(self.links) == len(self.of_class("link")), "a link is drawn twice"
 
     def of_class(self, name):

@@ -5,6 +5,7 @@
 import itertools
 import math
 import os
+import re
 import subprocess
 import tempfile
 import xml.etree.ElementTree as ET
@@ -30,12 +31,13 @@ def run(rows):
 
 def check(languages):
     """Returns the panel of the common network."""
-    _, files = run([f"{language},{form},{';'.join(sorted(word))}" for language, form, word in all_words(languages)])
+    printed, files = run([f"{language},{form},{';'.join(sorted(word))}" for language, form, word in all_words(languages)])
     assert files.keys() == {f"{name}.svg" for name in ["network", "sheet", *languages]}
     assert len(ET.fromstring(files["sheet.svg"]).findall(SVG + "g")) == len(languages) + 1
 
     overview = Panel(ET.fromstring(files["network.svg"]))
     check_network(overview, languages)
+    check_table(printed, overview, languages)
     check_nothing_is_in_the_way(overview)
     lone = [link.support for link in overview.links.values() if link.support.startswith("only ")]
     for language, words in languages.items():
@@ -68,6 +70,7 @@ def check_network(panel, languages):
     words = all_words(languages)
     assert panel.boxes.keys() == {meaning for _, _, word in words for meaning in word}
     assert all(is_connected(word, panel.links) for _, _, word in words), "rule 1"
+    widths = []
     for ends, link in panel.links.items():
         covering = [(language, word) for language, _, word in words if ends <= word]
         others = panel.links.keys() - {ends}
@@ -75,6 +78,23 @@ def check_network(panel, languages):
         supporters = {language for language, _ in covering}
         expected = f"only {min(supporters)}" if len(supporters) == 1 else f"{len(supporters)} languages"
         assert link.support == expected, f"rule 3: {ends}"
+        assert link.is_dashed == (len(supporters) == 1), f"rule 3: the dashes of {ends}"
+        widths.append((len(supporters), link.width))
+
+    # Close counts may round to one width, but twice the support has to show.
+    for (support, width), (more, its_width) in itertools.combinations(sorted(set(widths)), 2):
+        assert support < more and 1 <= width <= its_width and (width < its_width or more < 2 * support)
+
+
+def check_table(printed, panel, languages):
+    summary, *table = printed.splitlines()
+    counts = [len(languages), len(all_words(languages)), len(panel.boxes), len(panel.links)]
+    assert re.findall(r"\d[\d,]*", summary)[:4] == [f"{count:,}" for count in counts], summary
+
+    rows = [re.split("  +", line.strip()) for line in table[2:]]
+    listed = {frozenset((a, b)): note[0] if note else f"{count} languages" for count, a, b, *note in rows}
+    assert len(rows) == len(listed) and listed == {ends: link.support for ends, link in panel.links.items()}
+    assert all((count == "1") == bool(note) for count, _, _, *note in rows)
 
 
 def check_nothing_is_in_the_way(panel):
