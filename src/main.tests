@@ -69,6 +69,23 @@ test "a sheet has the network and every language" with scenarios {
   })
 }
 
+test "each panel of a sheet is the one that's saved for its language" with scenarios {
+  with_tool(() => {
+    expect run_command("trees.csv --out maps --sheet all.svg").exit_code == 0
+    whole = read_file("all.svg") else panic("the sheet wasn't saved")
+    shown = whole.split_text("<g transform=").map(part => "{part}")[1..]
+    names = "network danish english french german hungarian russian spanish warlpiri".words().list()
+    expect shown.size == names.size
+    for at, name in names {
+      file = read_file("maps/{name}.svg") else panic("a panel wasn't saved")
+
+      // The first lines have the file's size, title and background, and the last one closes it.
+      lines = file.lines()
+      expect shown[at].contains(lines[3..lines.size - 1].join("\n"))
+    }
+  })
+}
+
 test "a sheet never replaces the list of words" with scenarios {
   with_tool(() => {
     expect run_command("trees.csv --sheet ./trees.csv")

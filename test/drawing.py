@@ -83,6 +83,11 @@ def title(element):
     return element.find(SVG + "title").text
 
 
+def page_of(root):
+    assert root.get("viewBox") == f"0 0 {root.get('width')} {root.get('height')}"
+    return Box(0, 0, *numbers(root, "width height"))
+
+
 def rect_of(group):
     x, y, width, height = numbers(group.find(SVG + "rect"), "x y width height")
     return Box(x, y, x + width, y + height)
@@ -110,10 +115,9 @@ class Panel:
         self.elements = list(root)
         for element in (each for child in root for each in child.iter()):
             assert element.tag in KNOWN_TAGS and KNOWN_ATTRIBUTES.issuperset(element.keys()), element.attrib
-        assert root.get("viewBox") == f"0 0 {root.get('width')} {root.get('height')}"
 
         self.title = title(root)
-        self.page = Box(0, 0, *numbers(root, "width height"))
+        self.page = page_of(root)
         self.boxes = {title(group): rect_of(group) for group in self.of_class("meaning")}
         assert len(self.boxes) == len(self.of_class("meaning")), "a meaning is drawn twice"
 

@@ -10,7 +10,7 @@ import subprocess
 import tempfile
 import xml.etree.ElementTree as ET
 
-from drawing import SVG, Box, Panel, fills, title, trace
+from drawing import SVG, Box, Panel, fills, page_of, title, trace
 
 # Positions are written to a tenth of a pixel.
 ROUNDING = 0.2
@@ -33,15 +33,16 @@ def check(languages):
     """Returns the panel of the common network."""
     printed, files = run([f"{language},{form},{';'.join(sorted(word))}" for language, form, word in all_words(languages)])
     assert files.keys() == {f"{name}.svg" for name in ["network", "sheet", *languages]}
-    assert len(ET.fromstring(files["sheet.svg"]).findall(SVG + "g")) == len(languages) + 1
 
     overview = Panel(ET.fromstring(files["network.svg"]))
     check_network(overview, languages)
     check_table(printed, overview, languages)
     check_nothing_is_in_the_way(overview)
     lone = [link.support for link in overview.links.values() if link.support.startswith("only ")]
-    for language, words in languages.items():
+    panels = [overview]
+    for language, words in sorted(languages.items()):
         panel = Panel(ET.fromstring(files[f"{language}.svg"]))
+        panels.append(panel)
         assert panel.title == language
         assert panel.boxes == overview.boxes and panel.links == overview.links, f"rule 4: {language}"
         check_meanings_are_named(panel)
@@ -50,6 +51,7 @@ def check(languages):
         assert is_filled == [support == f"only {language}" for support in lone], language
 
     check_meanings_are_named(overview)
+    check_sheet(ET.fromstring(files["sheet.svg"]), panels)
     return overview
 
 
@@ -132,3 +134,22 @@ def check_outlines(panel, words):
         held = {meaning for meaning, box in near.items() if fills(rings, box.center())}
         assert held == words[form], f"rule 5: {form} in {panel.title}"
         assert not any(box.is_hit_by(ring) for box in near.values() for ring in rings), f"rule 5: {form} cuts a box"
+
+
+def check_sheet(sheet, panels):
+    """The sheet has the very shapes of each panel's own file, in a place of their own."""
+
+    def shapes(elements):
+        return [(each.tag, each.attrib, each.text) for element in elements for each in element.iter()]
+
+    # Every file begins with its title and its background.
+    page, taken = page_of(sheet), []
+    for group, panel in zip(sheet[2:], panels, strict=True):
+        frame, *drawn = group
+        assert frame.get("fill") == "none" and group.keys() == ["transform"]
+        assert shapes(drawn) == shapes(panel.elements[2:]), f"the sheet doesn't show {panel.title}"
+
+        x, y = map(float, re.fullmatch(r"translate\((\S+) (\S+)\)", group.get("transform")).groups())
+        area = Box(x, y, x + panel.page.right, y + panel.page.bottom)
+        assert page.holds(area) and not any(area.overlaps(other) for other in taken), panel.title
+        taken.append(area)
