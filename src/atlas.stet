@@ -6,6 +6,7 @@ import ./lexicon { Lexicon }
 import ./network { Network }
 import ./patches { Link }
 import ./routes { Route }
+import ./svg
 
 pub const name_size = 14.0
 pub const line_height = 17.0
@@ -75,7 +76,8 @@ fn least_width(lexicon: Lexicon) -> F64 {
 
 // Finds a place near the middle of the link's visible part, but not where another link crosses it.
 fn mark_place(route: Route, ends: [Rect], others: [Segment]) -> Point {
-  visible = route.steps(2.0).filter(at => not ends.any(box => box.holds(at)))
+  drawn = Route { points: svg.along_bent_line(route.points) }
+  visible = drawn.steps(2.0).filter(at => not ends.any(box => box.holds(at)))
   places = [5, 4, 6, 3, 7, 2, 8].map(tenths => visible[visible.size * tenths / 10])
   places.first_where(at => others.all(other => other.distance(at) > 14.0)) else places[0]
 }

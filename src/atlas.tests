@@ -20,6 +20,11 @@ test "a mark moves away from a crossing" {
   expect mark_place(route, [], [crossing]) == point(80.0, 0.0)
 }
 
+test "a mark at a bend is on the curve, and not at the corner that the curve cuts off" {
+  route = Route { points: [point(0.0, 0.0), point(100.0, 0.0), point(100.0, 100.0)] }
+  expect (mark_place(route, [], []) - point(97.0, 3.0)).length() < 2.0
+}
+
 test "a long name widens the page" {
   name = "Ab".repeat(50)
   atlas = samples.atlas_for("language,word,meanings\n{name},a,b")

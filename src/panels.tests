@@ -32,6 +32,19 @@ test "a mark is filled only in the panel of the link's one language" {
   expect marks.size == 1 and marks[0].contains("fill=\"white\"") == (language != 0)
 }
 
+test "each diamond is drawn at the place that its link has for it" (seed: u64) {
+  atlas = samples.atlas_for(samples.random_list(seed))
+  lone = atlas.roads.keys().filter(link => atlas.network.candidates[link].support() == 1)
+  for panel in [overview(atlas), for_language(atlas, 0)] {
+    marks = lines_with(panel.file(), "mark")
+    expect marks.size == lone.size
+    for at, link in lone {
+      place = atlas.roads[link].mark
+      expect marks[at].contains("d=\"M{number(place.x)},{number(place.y)} ")
+    }
+  }
+}
+
 test "only a link that one language supports is dashed" {
   atlas = atlas_for("A,x,a;b\nA,y,a;b\nB,x,b;c\nC,x,b;c")
   lines = lines_with(each(overview(atlas), for_language(atlas, each(0..3))).file(), "link")

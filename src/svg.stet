@@ -2,6 +2,8 @@
 import markup
 import ./geometry { Point }
 
+const curve_steps = 8
+
 pub data Picture { title: Text, size: Point, body: Html }
 
 pub fn Picture.file(self) -> Text {
@@ -23,6 +25,21 @@ fn pair(at: Point) -> Text { "{number(at.x)},{number(at.y)}" }
 
 // Returns the path data for a closed line.
 pub fn polygon(points: [Point]) -> Text { "M{points.map(at => pair(at)).join(" ")}Z" }
+
+// Returns points on the line that `bent_line` draws, close enough to stand in for its curves.
+pub fn along_bent_line(points: [Point]) -> List<Point> {
+  var along: List<Point> = [points[0]]
+  for at in 1..points.size - 1 {
+    bend = points[at]
+    (from, to) = (near(bend, points[at - 1]), near(bend, points[at + 1]))
+    for step in 0..=curve_steps {
+      share = F64(step) / F64(curve_steps)
+      along.push(from.mix(bend, share).mix(bend.mix(to, share), share))
+    }
+  }
+
+  along + [points[points.size - 1]]
+}
 
 // Returns the path data for a line through these points, with its bends rounded.
 pub fn bent_line(points: [Point]) -> Text {

@@ -1,5 +1,6 @@
 """Reads a saved panel as the shapes that a viewer would show. It knows nothing of the program's code."""
 import functools
+import math
 import re
 from typing import NamedTuple
 
@@ -68,6 +69,15 @@ def trace(path):
     return [line for line in lines if len(line) > 1]
 
 
+def distance(point, line):
+    def nearest(a, b):
+        along = (b[0] - a[0], b[1] - a[1])
+        share = ((point[0] - a[0]) * along[0] + (point[1] - a[1]) * along[1]) / (math.dist(a, b) ** 2 or 1)
+        return [start + min(max(share, 0), 1) * step for start, step in zip(a, along)]
+
+    return min(math.dist(point, nearest(a, b)) for a, b in zip(line, line[1:]))
+
+
 def fills(rings, point):
     """Follows the even-odd rule."""
     x, y = point
@@ -110,6 +120,14 @@ class Link(NamedTuple):
     is_dashed: bool
 
 
+class Mark(NamedTuple):
+    """A diamond or a number on a link. `layer` is its place in the order of painting."""
+
+    area: Box
+    shows: str
+    layer: int
+
+
 class Panel:
     def __init__(self, root):
         self.elements = list(root)
@@ -128,6 +146,17 @@ class Panel:
             [line] = trace(path.get("d"))
             self.links[frozenset((a, b))] = Link(line, support, float(path.get("stroke-width")), is_dashed(path))
         assert len(self.links) == len(self.of_class("link")), "a link is drawn twice"
+
+        self.diamonds, self.numbers = [], []
+        for layer, element in enumerate(self.elements):
+            if element.get("class") == "mark":
+                [shape] = trace(element.get("d"))
+                assert is_inked(element.get("stroke")) and float(element.get("stroke-width")) >= 1
+                self.diamonds.append(Mark(Box.around(shape), "filled" if is_inked(element.get("fill")) else "hollow", layer))
+            elif element.tag == SVG + "circle":
+                (x, y, radius), label = numbers(element, "cx cy r"), self.elements[layer + 1]
+                assert math.dist((x, y), numbers(label, "x y")) < radius and is_inked(label.get("fill"))
+                self.numbers.append(Mark(Box(x - radius, y - radius, x + radius, y + radius), label.text, layer))
 
     def of_class(self, name):
         return [element for element in self.elements if element.get("class") == name]

@@ -10,7 +10,7 @@ import subprocess
 import tempfile
 import xml.etree.ElementTree as ET
 
-from drawing import SVG, Box, Panel, fills, page_of, title, trace
+from drawing import SVG, Box, Panel, distance, fills, page_of, title, trace
 
 # Positions are written to a tenth of a pixel.
 ROUNDING = 0.2
@@ -38,7 +38,7 @@ def check(languages):
     check_network(overview, languages)
     check_table(printed, overview, languages)
     check_nothing_is_in_the_way(overview)
-    lone = [link.support for link in overview.links.values() if link.support.startswith("only ")]
+    check_marks(overview, None)
     panels = [overview]
     for language, words in sorted(languages.items()):
         panel = Panel(ET.fromstring(files[f"{language}.svg"]))
@@ -47,8 +47,7 @@ def check(languages):
         assert panel.boxes == overview.boxes and panel.links == overview.links, f"rule 4: {language}"
         check_meanings_are_named(panel)
         check_outlines(panel, words)
-        is_filled = [mark.get("fill") != "white" for mark in panel.of_class("mark")]
-        assert is_filled == [support == f"only {language}" for support in lone], language
+        check_marks(panel, language)
 
     check_meanings_are_named(overview)
     check_sheet(ET.fromstring(files["sheet.svg"]), panels)
@@ -121,6 +120,28 @@ def check_meanings_are_named(panel):
         for line in lines:
             assert abs(float(line.get("x")) - box.center()[0]) < ROUNDING, title(group)
             assert box.top < float(line.get("y")) < box.bottom, title(group)
+
+
+def marked_links(panel):
+    """Pairs each mark with its link. Both are drawn in the same order."""
+    lone = [link for link in panel.links.values() if link.support.startswith("only ")]
+    shared = [link for link in panel.links.values() if not link.support.startswith("only ")]
+    return list(zip(panel.diamonds, lone, strict=True)) + list(zip(panel.numbers, shared))
+
+
+def check_marks(panel, language):
+    """`language` is None for the common network, which alone has numbers."""
+    assert len(panel.numbers) == (0 if language else len(panel.links) - len(panel.diamonds)), panel.title
+    for mark, link in marked_links(panel):
+        if link.support.startswith("only "):
+            expected = "filled" if language is None or link.support == f"only {language}" else "hollow"
+        else:
+            expected = link.support.removesuffix(" languages")
+
+        problem = f"rule 3: {mark} in {panel.title}"
+        assert mark.shows == expected, problem
+        assert distance(mark.area.center(), link.line) < 2 * ROUNDING, f"{problem} isn't on its link"
+        assert min(mark.area.right - mark.area.left, mark.area.bottom - mark.area.top) >= 10, f"{problem} is too small"
 
 
 def check_outlines(panel, words):
