@@ -1,12 +1,12 @@
 // What all the panels share: the network, and where its parts are on the page.
-import ./geometry { Point, Rect, Segment, point }
+import ./geometry { Point, Rect, point }
 import ./layout
 import ./lettering
 import ./lexicon { Lexicon }
+import ./marks
 import ./network { Network }
 import ./patches { Link }
 import ./routes { Route }
-import ./svg
 
 pub const name_size = 14.0
 pub const line_height = 17.0
@@ -47,12 +47,9 @@ pub fn Atlas.new(take lexicon: Lexicon, take network: Network) -> Atlas {
   for edit box in boxes { box.center += frame.center - extent.center }
 
   found = edges.map(edge => routes.find(boxes, edge))
+  places = marks.place(boxes, edges, found, links.map(link => network.candidates[link].support()))
   var roads = Map<Link, Road>()
-  for at, link in links {
-    others = (found[..at] + found[at + 1..]).flat_map(route => route.segments())
-    ends = [boxes[link.low], boxes[link.high]]
-    roads[link] = Road { route: found[at], mark: mark_place(found[at], ends, others) }
-  }
+  for at, link in links { roads[link] = Road { route: found[at], mark: places[at] } }
 
   Atlas { lexicon, network, names, boxes, roads, frame }
 }
@@ -72,12 +69,4 @@ fn least_width(lexicon: Lexicon) -> F64 {
   }
 
   width
-}
-
-// Finds a place near the middle of the link's visible part, but not where another link crosses it.
-fn mark_place(route: Route, ends: [Rect], others: [Segment]) -> Point {
-  drawn = Route { points: svg.along_bent_line(route.points) }
-  visible = drawn.steps(2.0).filter(at => not ends.any(box => box.holds(at)))
-  places = [5, 4, 6, 3, 7, 2, 8].map(tenths => visible[visible.size * tenths / 10])
-  places.first_where(at => others.all(other => other.distance(at) > 14.0)) else places[0]
 }

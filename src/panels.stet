@@ -4,6 +4,7 @@ import ./atlas { Atlas, corner_radius, line_height, name_size, page_margin, titl
 import ./geometry { Point, point }
 import ./legend
 import ./lexicon { Language, Meaning }
+import ./marks
 import ./outlines { Outline }
 import ./patches { Link }
 import ./regions { Region }
@@ -138,9 +139,8 @@ fn link_line(atlas: Atlas, link: Link, points: [Point]) -> Html {
 }
 
 fn badge(at: Point, support: Int) -> Html {
-  radius = 6.0 + 3.0 * F64("{support}".size)
   """
-    <circle cx="{number(at.x)}" cy="{number(at.y)}" r="{number(radius)}" fill="white" stroke="{link_color}"/>
+    <circle cx="{number(at.x)}" cy="{number(at.y)}" r="{number(marks.radius(support))}" fill="white" stroke="{link_color}"/>
     <text class="support" x="{number(at.x)}" y="{number(at.y + 4.0)}" font-size="11" text-anchor="middle" fill="{ink}">{support}</text>
 
     """

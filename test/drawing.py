@@ -30,6 +30,9 @@ class Box(NamedTuple):
     def center(self):
         return ((self.left + self.right) / 2, (self.top + self.bottom) / 2)
 
+    def grown(self, margin):
+        return Box(self.left - margin, self.top - margin, self.right + margin, self.bottom + margin)
+
     def holds(self, other):
         return self.left <= other.left and other.right <= self.right and self.top <= other.top and other.bottom <= self.bottom
 
@@ -76,6 +79,12 @@ def distance(point, line):
         return [start + min(max(share, 0), 1) * step for start, step in zip(a, along)]
 
     return min(math.dist(point, nearest(a, b)) for a, b in zip(line, line[1:]))
+
+
+def points_along(line, spacing):
+    for a, b in zip(line, line[1:]):
+        count = math.ceil(math.dist(a, b) / spacing)
+        yield from (tuple(start + (end - start) * step / count for start, end in zip(a, b)) for step in range(count))
 
 
 def fills(rings, point):

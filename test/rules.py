@@ -10,7 +10,7 @@ import subprocess
 import tempfile
 import xml.etree.ElementTree as ET
 
-from drawing import SVG, Box, Panel, distance, fills, page_of, title, trace
+from drawing import SVG, Box, Panel, distance, fills, page_of, points_along, title, trace
 
 # Positions are written to a tenth of a pixel.
 ROUNDING = 0.2
@@ -39,6 +39,7 @@ def check(languages):
     check_table(printed, overview, languages)
     check_nothing_is_in_the_way(overview)
     check_marks(overview, None)
+    check_marks_are_apart(overview)
     panels = [overview]
     for language, words in sorted(languages.items()):
         panel = Panel(ET.fromstring(files[f"{language}.svg"]))
@@ -47,6 +48,7 @@ def check(languages):
         assert panel.boxes == overview.boxes and panel.links == overview.links, f"rule 4: {language}"
         check_meanings_are_named(panel)
         check_outlines(panel, words)
+        assert [mark.area for mark in panel.diamonds] == [mark.area for mark in overview.diamonds], language
         check_marks(panel, language)
 
     check_meanings_are_named(overview)
@@ -142,6 +144,31 @@ def check_marks(panel, language):
         assert mark.shows == expected, problem
         assert distance(mark.area.center(), link.line) < 2 * ROUNDING, f"{problem} isn't on its link"
         assert min(mark.area.right - mark.area.left, mark.area.bottom - mark.area.top) >= 10, f"{problem} is too small"
+
+
+def check_marks_are_apart(panel):
+    """No mark meets a meaning or another mark, or could be taken for another link's."""
+    marked = marked_links(panel)
+    for (a, _), (b, _) in itertools.combinations(marked, 2):
+        assert not a.area.grown(-ROUNDING).overlaps(b.area), f"rule 3: {b} hides {a}"
+
+    extents = [(link, Box.around(link.line)) for link in panel.links.values()]
+    obstacles = [*panel.boxes.values(), *(mark.area for mark, _ in marked)]
+
+    def is_clear(at, own, room):
+        near = Box(*at, *at).grown(room)
+        return all(link is own or not extent.overlaps(near) or distance(at, link.line) > room for link, extent in extents)
+
+    for mark, own in marked:
+        assert panel.page.holds(mark.area), f"rule 3: {mark} is off the page"
+        assert not any(box.overlaps(mark.area.grown(-ROUNDING)) for box in panel.boxes.values()), f"rule 3: a box meets {mark}"
+
+        # Links that bend around the same boxes can run together from end to end. Only that is an excuse.
+        if not is_clear(mark.area.center(), own, 2.5):
+            reach = max((mark.area.right - mark.area.left) / 2, 9) + 5
+            for at in points_along(own.line, spacing=5):
+                is_free = not any(area.overlaps(Box(*at, *at).grown(reach)) for area in obstacles if area is not mark.area)
+                assert not (is_free and is_clear(at, own, 5)), f"rule 3: {mark} is on another link, and {at} is clear"
 
 
 def check_outlines(panel, words):

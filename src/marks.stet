@@ -1,0 +1,101 @@
+// Finds a place on each link for its diamond or its number.
+import ./geometry { Point, Rect, Segment, point }
+import ./routes { Route }
+import ./stress { Edge }
+import ./svg
+
+// A mark that's this far from every other link plainly belongs to its own.
+const ample_room = 14.0
+
+const square_size = 48.0
+
+// The radius of the circle around a link's number. A diamond fits in that of the number 1.
+pub fn radius(support: Int) -> F64 { 6.0 + 3.0 * F64("{support}".size) }
+
+// Takes a route and a support for each edge.
+pub fn place(boxes: [Rect], edges: [Edge], found: [Route], supports: [Size]) -> List<Point> {
+  require found.size == edges.size, supports.size == edges.size
+
+  lines = found.map(route => Route { points: svg.along_bent_line(route.points) })
+  grid = Grid.of(lines)
+  var taken = List<Rect>()
+  for own, line in lines {
+    reach = radius(supports[own])
+    ends = [boxes[edges[own].0], boxes[edges[own].1]]
+    center = clearest(
+      choices(line, ends),
+      at => grid.room(at, own),
+      at => {
+        area = Rect { center: at, half: point(reach, reach) }
+        not ends.any(box => box.overlaps(area)) and not taken.any(mark => mark.overlaps(area))
+      },
+    )
+    taken.push(Rect { center, half: point(reach, reach) })
+  }
+
+  taken.map(area => area.center)
+}
+
+// Returns places all along the link's visible part. A few that are near its middle come first.
+fn choices(line: Route, ends: [Rect]) -> List<Point> {
+  visible = line.steps(2.0).filter(at => not ends.any(box => box.holds(at)))
+  [5, 4, 6, 3, 7, 2, 8].map(tenths => visible[visible.size * tenths / 10]) + visible
+}
+
+// Of the places that are free, returns the first with ample room, or else the roomiest.
+fn clearest(places: [Point], room_at: fn(Point) -> F64, is_free: fn(Point) -> Bool) -> Point {
+  var best = places[0], most_room = -1.0
+  for at in places {
+    room = room_at(at)
+    if room <= most_room or not is_free(at) { continue }
+    if room >= ample_room { return at }
+    best = at
+    most_room = room
+  }
+
+  best
+}
+
+// For each square of the page, the pieces of links that come within `ample_room` of it.
+type Grid { pieces: Map<(Int, Int), List<Piece>> }
+
+data Piece { link: Size, segment: Segment }
+
+fn square_at(at: Point) -> (Int, Int) { (square_number(at.x), square_number(at.y)) }
+
+fn square_number(coordinate: F64) -> Int {
+  (coordinate / square_size).floor().to_int() else panic("a link's points are finite")
+}
+
+fn Grid.of(lines: [Route]) -> Grid {
+  var grid = Grid { pieces: Map() }
+  for link, line in lines {
+    for segment in line.segments() { grid.add(Piece { link, segment }) }
+  }
+
+  grid
+}
+
+fn Grid.add(edit self, piece: Piece) {
+  extent = Rect.around([piece.segment.from, piece.segment.to]).grown(ample_room)
+  (first, last) = (square_at(extent.low()), square_at(extent.high()))
+  half = point(square_size, square_size).scale(0.5)
+  for x in first.0..=last.0 {
+    for y in first.1..=last.1 {
+      square = Rect { center: point(F64(x), F64(y)).scale(square_size) + half, half }
+      if piece.segment.hits(square.grown(ample_room)) {
+        @pieces.get_or_insert((x, y), []).push(piece)
+      }
+    }
+  }
+}
+
+// The distance from a point on the link `own` to the nearest other link, up to `ample_room`.
+fn Grid.room(self, at: Point, own: Size) -> F64 {
+  var room = ample_room
+  for piece in @pieces[square_at(at)] {
+    if piece.link != own { room = min(room, piece.segment.distance(at)) }
+  }
+
+  room
+}

@@ -1,0 +1,35 @@
+// Takes each link's corners and support, and puts a small box at each of its ends.
+fn placed(links: [(List<Point>, Size)]) -> List<Point> {
+  ends = links.flat_map(((corners, _)) => [corners[0], corners[corners.size - 1]])
+  place(
+    ends.map(center => Rect { center, half: point(0.0, 0.0) }),
+    List.filled_by(links.size, at => (Size(2 * at), Size(2 * at + 1))),
+    links.map(((points, _)) => Route { points }),
+    links.map(((_, support)) => support),
+  )
+}
+
+const level: List<Point> = [point(0.0, 0.0), point(200.0, 0.0)]
+
+fn upright(x: F64) -> List<Point> { [point(x, -50.0), point(x, 500.0)] }
+
+test "a mark moves away from a crossing" {
+  expect placed([(level, 1)])[0] == point(100.0, 0.0)
+  expect placed([(level, 1), (upright(100.0), 1)])[0] == point(80.0, 0.0)
+}
+
+test "a mark at a bend is on the curve, and not at the corner that the curve cuts off" {
+  bent: List<Point> = [point(0.0, 0.0), point(100.0, 0.0), point(100.0, 100.0)]
+  expect (placed([(bent, 1)])[0] - point(97.0, 3.0)).length() < 2.0
+}
+
+test "where crossings leave little room, a mark goes halfway between two of them" {
+  crossings = List.filled_by(11, at => (upright(F64(at) * 20.0), Size(1)))
+  expect placed([(level, Size(1))] + crossings)[0] == point(10.0, 0.0)
+}
+
+test "marks on links that run together don't hide each other, however large they are" {
+  (support, least_space) = each((Size(1), 18.0), (Size(100), 30.0))
+  xs = placed(List.filled(3, (level, support))).map(at => at.x).sorted_by(x => x)
+  expect xs[1] - xs[0] >= least_space and xs[2] - xs[1] >= least_space
+}
