@@ -66,17 +66,18 @@ pub fn for_language(atlas: Atlas, language: Language) -> Picture {
   for at, region in reverse all { parts.push(word_outline(region, traced[at])) }
 
   parts.append(links(atlas))
-  for link, road in atlas.roads {
-    only = atlas.network.candidates[link].only_language() else continue
-    parts.push(link_mark(road.mark, is_filled: only == language))
-  }
-
   for meaning in 0..atlas.boxes.size {
     parts.push(meaning_box(atlas, meaning, covered.has(meaning)))
   }
 
   for at, tag in tags.place(atlas, all.map(region => region.name()), traced) {
     parts.push(word_tag(tag, all[at].color))
+  }
+
+  // The diamonds go on top, since a tag may find no place that's clear of them.
+  for link, road in atlas.roads {
+    only = atlas.network.candidates[link].only_language() else continue
+    parts.push(link_mark(road.mark, is_filled: only == language))
   }
 
   glossary = legend.draw(atlas, all, atlas.frame.high().y)
@@ -146,7 +147,13 @@ fn badge(at: Point, support: Int) -> Html {
     """
 }
 
-fn link_mark(at: Point, is_filled: Bool) -> Html { diamond("mark", at, is_filled) }
+// A white rim sets the diamond off from whatever is under it.
+fn link_mark(at: Point, is_filled: Bool) -> Html {
+  """
+    <path d="{diamond_path(at)}" fill="none" stroke="white" stroke-width="4"/>
+    {diamond("mark", at, is_filled)}
+    """
+}
 
 fn mark_key(y: F64, text: Str, is_filled: Bool) -> Html {
   "{diamond("key", point(page_margin + 6.0, y), is_filled)}{note(point(page_margin + 20.0, y), text)}"
@@ -155,10 +162,12 @@ fn mark_key(y: F64, text: Str, is_filled: Bool) -> Html {
 fn diamond(class: Str, at: Point, is_filled: Bool) -> Html {
   fill = if is_filled { mark_color } else { "white" }
   """
-    <path class="{class}" d="M{number(at.x)},{number(at.y)} m0,-6 l6,6 -6,6 -6,-6z" fill="{fill}" stroke="{mark_color}" stroke-width="1.5"/>
+    <path class="{class}" d="{diamond_path(at)}" fill="{fill}" stroke="{mark_color}" stroke-width="1.5"/>
 
     """
 }
+
+fn diamond_path(at: Point) -> Text { "M{number(at.x)},{number(at.y)} m0,-6 l6,6 -6,6 -6,-6z" }
 
 fn meaning_box(atlas: Atlas, meaning: Meaning, is_covered: Bool) -> Html {
   (text_color, edge_color) = if is_covered { (ink, link_color) } else { (faint_ink, faint_ink) }

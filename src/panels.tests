@@ -45,6 +45,15 @@ test "each diamond is drawn at the place that its link has for it" (seed: u64) {
   }
 }
 
+test "a diamond is drawn over a tag that has nowhere else to go" {
+  rows = ["a;b", "b;d", "a;d", "b;c", "d", "a;c"].map(
+    meanings => "A,a rather long word for {meanings.replace(";", "")},{meanings}"
+  )
+  file = for_language(atlas_for(rows.join("\n")), 0).file()
+  (_, after_first_mark) = file.cut_text("class=\"mark\"")
+  expect after_first_mark is some(rest) and not rest.contains("<rect")
+}
+
 test "only a link that one language supports is dashed" {
   atlas = atlas_for("A,x,a;b\nA,y,a;b\nB,x,b;c\nC,x,b;c")
   lines = lines_with(each(overview(atlas), for_language(atlas, each(0..3))).file(), "link")

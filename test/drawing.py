@@ -107,8 +107,8 @@ def page_of(root):
     return Box(0, 0, *numbers(root, "width height"))
 
 
-def rect_of(group):
-    x, y, width, height = numbers(group.find(SVG + "rect"), "x y width height")
+def area_of(rect):
+    x, y, width, height = (float(rect.get(key, 0)) for key in ("x", "y", "width", "height"))
     return Box(x, y, x + width, y + height)
 
 
@@ -145,7 +145,7 @@ class Panel:
 
         self.title = title(root)
         self.page = page_of(root)
-        self.boxes = {title(group): rect_of(group) for group in self.of_class("meaning")}
+        self.boxes = {title(group): area_of(group.find(SVG + "rect")) for group in self.of_class("meaning")}
         assert len(self.boxes) == len(self.of_class("meaning")), "a meaning is drawn twice"
 
         self.links = {}
@@ -156,7 +156,8 @@ class Panel:
             self.links[frozenset((a, b))] = Link(line, support, float(path.get("stroke-width")), is_dashed(path))
         assert len(self.links) == len(self.of_class("link")), "a link is drawn twice"
 
-        self.diamonds, self.numbers = [], []
+        # A cover is anything else that hides what was painted before it.
+        self.diamonds, self.numbers, self.covers = [], [], []
         for layer, element in enumerate(self.elements):
             if element.get("class") == "mark":
                 [shape] = trace(element.get("d"))
@@ -166,6 +167,8 @@ class Panel:
                 (x, y, radius), label = numbers(element, "cx cy r"), self.elements[layer + 1]
                 assert math.dist((x, y), numbers(label, "x y")) < radius and is_inked(label.get("fill"))
                 self.numbers.append(Mark(Box(x - radius, y - radius, x + radius, y + radius), label.text, layer))
+            else:
+                self.covers += [(area_of(rect), layer) for rect in element.iter(SVG + "rect")]
 
     def of_class(self, name):
         return [element for element in self.elements if element.get("class") == name]

@@ -144,6 +144,7 @@ def check_marks(panel, language):
         assert mark.shows == expected, problem
         assert distance(mark.area.center(), link.line) < 2 * ROUNDING, f"{problem} isn't on its link"
         assert min(mark.area.right - mark.area.left, mark.area.bottom - mark.area.top) >= 10, f"{problem} is too small"
+        assert not any(layer > mark.layer and area.overlaps(mark.area) for area, layer in panel.covers), f"{problem} is hidden"
 
 
 def check_marks_are_apart(panel):

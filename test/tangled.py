@@ -26,9 +26,18 @@ def make_languages(seed):
     return languages
 
 
+def make_crowded_language(seed):
+    """Long words for a few meanings leave little room for their names."""
+    rng = random.Random(seed)
+    meanings = "abcde"[: rng.randint(3, 5)]
+    words = [set(rng.sample(meanings, rng.choice([1, 2, 2, 3]))) for _ in range(rng.randint(4, 14))]
+    return {f"a rather long word for {''.join(sorted(word))}": word for word in words}
+
+
 bent_count = 0
 for seed in SEEDS:
     try:
+        rules.check({"crowded": make_crowded_language(seed)})
         overview = rules.check(make_languages(seed))
     except AssertionError as error:
         raise AssertionError(f"with seed {seed}") from error
