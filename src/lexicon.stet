@@ -2,6 +2,8 @@
 import csv
 import unicode
 
+part proofs/lexicon
+
 // Positions in a Lexicon's lists of names.
 pub type Language = Size
 pub type Meaning = Size
@@ -21,28 +23,133 @@ pub fn Problem.message(self) -> Text {
   }
 }
 
-data Row { language: Text, form: Text, meanings: List<Text> }
+pub data Row { language: Text, form: Text, meanings: List<Text> }
+
+pub spec fn is_same_name(a: Str, b: Str) -> Bool { unicode.name_key(a) == unicode.name_key(b) }
+
+// Each name that's written has just one number, and no name is made up.
+pub spec fn numbers_once(names: [Text], written: [Text]) -> Bool {
+  (every name in written {
+    any each in names { is_same_name(each, name) }
+  })
+    and (every name in names { written.has(name) })
+    and all_differ(names)
+}
+
+pub spec fn all_differ(names: [Text]) -> Bool {
+  every i in 0..names.size {
+    every j in 0..i { not is_same_name(names[i], names[j]) }
+  }
+}
+
+// The row has this word's language and spelling.
+pub spec fn is_row_of(lexicon: Lexicon, row: Row, word: Word) -> Bool {
+  word.language < lexicon.languages.size
+    and is_same_name(lexicon.languages[word.language], row.language)
+    and word.form == row.form
+}
+
+pub spec fn gives(lexicon: Lexicon, row: Row, meaning: Meaning) -> Bool {
+  meaning < lexicon.meanings.size
+    and any name in row.meanings { is_same_name(lexicon.meanings[meaning], name) }
+}
+
+// The words are those of the rows, each once, with all the meanings of its rows and no others.
+pub spec fn has_words_of(lexicon: Lexicon, rows: [Row]) -> Bool {
+  words = lexicon.words
+  (every row in rows {
+    any word in words { is_row_of(lexicon, row, word) }
+  })
+    and (every word in words {
+      any row in rows { is_row_of(lexicon, row, word) }
+    })
+    and (every i in 0..words.size {
+      every j in 0..i {
+        words[i].language != words[j].language or words[i].form != words[j].form
+      }
+    })
+    and every word in words {
+      every meaning: Meaning {
+        word.meanings.has(meaning) == any row in rows {
+          is_row_of(lexicon, row, word) and gives(lexicon, row, meaning)
+        }
+      }
+    }
+}
+
+pub spec fn is_lexicon_of(lexicon: Lexicon, rows: [Row]) -> Bool {
+  numbers_once(lexicon.languages, rows.map(row => row.language))
+    and numbers_once(lexicon.meanings, rows.flat_map(row => row.meanings))
+    and has_words_of(lexicon, rows)
+}
 
 // Reads a table that has the columns language, word and meanings.
 pub fn parse(text: Str) -> Lexicon {
+  claim if succeeds { is_lexicon_of(result, read_rows(text)) }
+  claim if read_rows(text) returns rows { fails == rows.is_empty() }
+
   rows = read_rows(text)
   if rows.is_empty() { fail Problem.no_words }
 
+  Lexicon.of(rows)
+}
+
+fn Lexicon.of(rows: [Row]) -> Lexicon {
+  claim is_lexicon_of(result, rows)
+
   languages = Names.of(rows.map(row => row.language))
   meanings = Names.of(rows.flat_map(row => row.meanings))
-  var covered = Map<(Language, Text), Set<Meaning>>()
-  for row in rows {
-    edit of_word = covered.get_or_insert((languages.number(row.language), row.form), Set())
-    for name in row.meanings { of_word.add(meanings.number(name)) }
+  entries = rows.map(row => numbered(row, languages, meanings))
+  lexicon = Lexicon {
+    languages: languages.spellings,
+    meanings: meanings.spellings,
+    words: merged(entries),
   }
 
-  var words = List<Word>()
-  for (language, form), of_word in covered {
-    words.push(Word { language, form, meanings: of_word.keys().sorted() })
+  proof merging_keeps_rows(lexicon, rows, entries)
+  lexicon
+}
+
+fn numbered(row: Row, languages: Names, meanings: Names) -> Word {
+  proved require languages.is_indexed(), meanings.is_indexed()
+  claim is_entry(languages.spellings, meanings.spellings, row, result)
+
+  Word {
+    language: languages.number(row.language),
+    form: row.form,
+    meanings: row.meanings.map(name => meanings.number(name)),
+  }
+}
+
+// Makes one word of all the entries that have the same language and form.
+fn merged(entries: [Word]) -> List<Word> {
+  claim is_merger(result, entries)
+
+  covered = meanings_by_word(entries)
+  words = covered.map((key, of_word) => Word {
+    language: key.0,
+    form: key.1,
+    meanings: of_word.keys().sorted(),
+  })
+
+  prove every entry in entries { covered.has((entry.language, entry.form)) }
+  prove is_merger(words, entries)
+  words.sorted_by(word => (word.language, unicode.name_key(word.form), word.form))
+}
+
+type Covered = Map<(Language, Text), Set<Meaning>>
+
+fn meanings_by_word(entries: [Word]) -> Covered {
+  claim is_grouping(result, entries)
+
+  var covered = Covered()
+  for at, entry in entries {
+    invariant is_grouping(covered, entries[..at])
+
+    covered.get_or_insert((entry.language, entry.form), Set()).extend(entry.meanings)
   }
 
-  words.sort_by(word => (word.language, unicode.name_key(word.form), word.form))
-  Lexicon { languages: languages.spellings, meanings: meanings.spellings, words }
+  covered
 }
 
 fn read_rows(text: Str) -> List<Row> {
@@ -92,8 +199,16 @@ fn tidy(text: Str) -> Text { unicode.nfc(unicode.words(text).join(" ")) }
 type Names { spellings: List<Text>, numbers: Map<Text, Size> }
 
 fn Names.of(written: [Text]) -> Names {
+  claim result.is_indexed(), numbers_once(result.spellings, written)
+
   var names = Names { spellings: [], numbers: Map() }
-  for spelling in Set.of(written).keys().sorted_by(name => (unicode.name_key(name), name)) {
+  in_order = Set.of(written).keys().sorted_by(name => (unicode.name_key(name), name))
+  prove every name: Text { in_order.has(name) == written.has(name) }
+  for at, spelling in in_order {
+    invariant names.is_indexed()
+    invariant every name in names.spellings { written.has(name) }
+    invariant every name in in_order[..at] { names.numbers.has(unicode.name_key(name)) }
+
     key = unicode.name_key(spelling)
     if names.numbers.has(key) { continue }
     names.numbers[key] = names.spellings.size
@@ -104,5 +219,8 @@ fn Names.of(written: [Text]) -> Names {
 }
 
 fn Names.number(self, name: Str) -> Size {
+  proved require @is_indexed()
+  claim result < @spellings.size and is_same_name(@spellings[result], name)
+
   @numbers.get(unicode.name_key(name)) else panic("every name in the rows was numbered")
 }

@@ -53,6 +53,38 @@ test "meanings that are separated by commas aren't silently dropped" {
   expect parse("{header}Danish,træ,tree,wood\n") fails csv.ParseError { line: 2, .. }
 }
 
+// Reading the cells isn't proved. Here each has a way to be typed, and the text that it stands for.
+table Cell | typed: Str               | text: Str {
+  plain    | "wood"                   | "wood"
+  upper    | "Wood"                   | "Wood"
+  spaced   | " small \u{a0} forest "  | "small forest"
+  accent   | "fore\u{302}t"           | "for\u{ea}t"
+  quoted   | "a \"log\",\nor a stick" | "a \"log\", or a stick"
+}
+
+data TypedRow { language: Cell, form: Cell, first: Cell, more: List<Cell> }
+
+test "every row is read, with all of its meanings" (typed: List<TypedRow>) {
+  var text = "word,note,meanings,language\n", expected = List<Row>()
+  for row in typed {
+    meanings = [row.first] + row.more
+    cells: List<Text> = [
+      row.form.typed,
+      "x",
+      meanings.map(cell => cell.typed).join(";"),
+      row.language.typed,
+    ]
+    text.add("{cells.map(cell => "\"{cell.replace("\"", "\"\"")}\"").join(",")}\n")
+    expected.push(Row {
+      language: row.language.text,
+      form: row.form.text,
+      meanings: meanings.map(cell => "{cell.text}"),
+    })
+  }
+
+  expect read_rows(text) == expected
+}
+
 test "the order of the rows doesn't matter" (seed: u64) {
   var rows = copy trees.lines()[1..], rng = random.new(seed)
   rows.push("danish,Træ,TREE")
