@@ -34,8 +34,12 @@ pub type Atlas {
   pub readonly roads: Map<Link, Road>,
   pub readonly frame: Rect,
 }
+  claim @boxes.size == @lexicon.meanings.size and @names.size == @lexicon.meanings.size
+  claim every link: Link { @roads.has(link) == @network.links.has(link) }
 
 pub fn Atlas.new(take lexicon: Lexicon, take network: Network) -> Atlas {
+  claim identical(result.lexicon, old lexicon), identical(result.network, old network)
+
   names = lexicon.meanings.map(name => lettering.wrap(name, name_size, max_name_width))
   links = network.links_by_support()
   edges = links.map(link => (link.low, link.high))
@@ -49,7 +53,11 @@ pub fn Atlas.new(take lexicon: Lexicon, take network: Network) -> Atlas {
   found = edges.map(edge => routes.find(boxes, edge))
   places = marks.place(boxes, edges, found, links.map(link => network.candidates[link].support()))
   var roads = Map<Link, Road>()
-  for at, link in links { roads[link] = Road { route: found[at], mark: places[at] } }
+  for at, link in links {
+    invariant every each: Link { roads.has(each) == links[..at].has(each) }
+
+    roads[link] = Road { route: found[at], mark: places[at] }
+  }
 
   Atlas { lexicon, network, names, boxes, roads, frame }
 }

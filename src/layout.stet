@@ -22,6 +22,8 @@ const max_nudges = 400
 
 // Takes the size of each box. The result is the same on every run.
 pub fn arrange(sizes: [Point], edges: [Edge]) -> List<Rect> {
+  claim result.size == sizes.size
+
   var rng = random.new(1)
   var boxes = sizes.map(size => Rect { center: Point.zero(), half: size.scale(0.5) })
   groups = islands(sizes.size, edges)

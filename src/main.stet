@@ -12,6 +12,15 @@ import ./report
 import ./sheet
 import ./svg { Picture }
 
+// The table and the pictures are made from the list that was read, and from a network that fits it.
+claim before report.text(listed, inferred) {
+  lexicon.parse returned listed and network.is_network_of(inferred, listed.words)
+}
+
+claim before Atlas.new(listed, inferred) {
+  lexicon.parse returned listed and network.is_network_of(inferred, listed.words)
+}
+
 // Infers a network of meanings from the words that cover them in different languages.
 data Options {
   words: cli.FileOrDash,  // a CSV or TSV file with the columns language, word and meanings

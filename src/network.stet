@@ -19,10 +19,15 @@ pub spec fn is_needed(links: Set<Link>, words: [Word], link: Link) -> Bool {
   }
 }
 
+// Rules 1 to 3: every word is connected, no link is spare, and each link has its true supporters.
+pub spec fn is_network_of(network: Network, words: [Word]) -> Bool {
+  connects_all(network.links, words)
+    and (every link in network.links { is_needed(network.links, words, link) })
+    and evidence.names_supporters(network.candidates, words)
+}
+
 pub fn infer(words: [Word]) -> Network {
-  claim connects_all(result.links, words)
-  claim every link in result.links { is_needed(result.links, words, link) }
-  claim evidence.names_supporters(result.candidates, words)
+  claim is_network_of(result, words)
 
   candidates = evidence.gather(words)
   ranked = rank(words, candidates)
@@ -33,6 +38,8 @@ pub fn infer(words: [Word]) -> Network {
 }
 
 pub fn Network.links_by_support(self) -> List<Link> {
+  claim result.size == @links.size, every link: Link { result.has(link) == @links.has(link) }
+
   @links.keys().sorted_by(link => (-@candidates[link].support(), link.low, link.high))
 }
 
