@@ -9,7 +9,7 @@ import ./outlines { Outline }
 import ./patches { Link }
 import ./regions { Region }
 import ./report
-import ./svg { Picture, number }
+import ./svg { Picture, includes, number }
 import ./tags { Tag }
 
 pub const map_title = "Shared meanings"
@@ -21,71 +21,94 @@ const link_color = "#7d858e"
 const mark_color = "#c2181f"
 const note_size = 12.0
 
+// Rule 4: the drawing has each meaning's box and each link, as markup that only the atlas decides.
+pub spec fn shows_map(drawing: Html, atlas: Atlas) -> Bool {
+  (every meaning in 0..atlas.boxes.size { includes(drawing, placed_meaning(atlas, meaning)) })
+    and every link in atlas.network.links { includes(drawing, link_line(atlas, link)) }
+}
+
+pub proof fn map_shows_through(whole: Html, piece: Html, atlas: Atlas) {
+  about includes(whole, piece), shows_map(piece, atlas)
+
+  require includes(whole, piece), shows_map(piece, atlas)
+
+  claim shows_map(whole, atlas)
+}
+
 // The network by itself, with each link's support.
 pub fn overview(atlas: Atlas) -> Picture {
-  var parts = [heading(map_title, report.summary(atlas.lexicon, atlas.network))] + links(atlas)
-  for link, road in atlas.roads {
-    evidence = atlas.network.candidates[link]
-    parts.push(
-      if evidence.only_language() is none {
-        badge(road.mark, evidence.support())
-      } else {
-        link_mark(road.mark, is_filled: true)
-      }
-    )
-  }
+  claim shows_map(result.body, atlas)
 
-  for meaning in 0..atlas.boxes.size { parts.push(meaning_box(atlas, meaning, is_covered: true)) }
+  map = common_map(atlas, _ => true)
+  supports = atlas.roads.map((link, road) => {
+    evidence = atlas.network.candidates[link]
+    if evidence.only_language() is none {
+      badge(road.mark, evidence.support())
+    } else {
+      link_mark(road.mark, is_filled: true)
+    }
+  })
 
   top = atlas.frame.high().y
-  parts.push(
+  body = svg.stack([
+    heading(map_title, report.summary(atlas.lexicon, atlas.network)),
+    map,
+    svg.stack(supports),
     note(
       point(page_margin, top + 8.0),
       "A link's number counts the languages with a word for both of its ends.",
-    )
-  )
-  parts.push(mark_key(top + 28.0, "Only one language supports this link.", is_filled: true))
-  Picture {
-    title: map_title,
-    size: point(atlas.width(), top + 28.0 + page_margin),
-    body: Html.join(parts),
-  }
+    ),
+    mark_key(top + 28.0, "Only one language supports this link.", is_filled: true),
+  ])
+
+  Picture { title: map_title, size: point(atlas.width(), top + 28.0 + page_margin), body }
 }
 
 // The same network, with one language's words outlined on it.
 pub fn for_language(atlas: Atlas, language: Language) -> Picture {
+  claim shows_map(result.body, atlas)
+
   title = atlas.lexicon.languages[language]
   words = atlas.lexicon.words.filter(word => word.language == language)
   covered = Set.of(words.flat_map(word => word.meanings))
   coverage = "{covered.size} of {atlas.boxes.size.with_noun("meaning", "meanings")}"
-  var parts: List<Html> = [heading(title, "{words.size.with_noun("word", "words")} for {coverage}")]
+  map = common_map(atlas, meaning => covered.has(meaning))
 
-  // The largest go first, so that they lie under the ones that they contain.
   all = regions.of(words)
   traced = all.map(region => outlines.around(atlas, region.meanings, region.padding))
-  for at, region in reverse all { parts.push(word_outline(region, traced[at])) }
-
-  parts.append(links(atlas))
-  for meaning in 0..atlas.boxes.size {
-    parts.push(meaning_box(atlas, meaning, covered.has(meaning)))
-  }
-
-  for at, tag in tags.place(atlas, all.map(region => region.name()), traced) {
-    parts.push(word_tag(tag, all[at].color))
-  }
-
-  // The diamonds go on top, since a tag may find no place that's clear of them.
-  for link, road in atlas.roads {
-    only = atlas.network.candidates[link].only_language() else continue
-    parts.push(link_mark(road.mark, is_filled: only == language))
-  }
-
+  placed = tags.place(atlas, all.map(region => region.name()), traced)
   glossary = legend.draw(atlas, all, atlas.frame.high().y)
   top = glossary.bottom + 16.0
-  parts.push(glossary.body)
-  parts.push(mark_key(top, "Only this language supports the link.", is_filled: true))
-  parts.push(mark_key(top + 20.0, "Only one other language supports the link.", is_filled: false))
-  Picture { title, size: point(atlas.width(), top + 20.0 + page_margin), body: Html.join(parts) }
+  body = svg.stack([
+    heading(title, "{words.size.with_noun("word", "words")} for {coverage}"),
+    // The largest go first, so that they lie under the ones that they contain.
+    svg.stack(List.filled_by(all.size, at => word_outline(all[at], traced[at])).reversed()),
+    map,
+    svg.stack(List.filled_by(all.size, at => word_tag(placed[at], all[at].color))),
+    // The diamonds go on top, since a tag may find no place that's clear of them.
+    diamonds(atlas, language),
+    glossary.body,
+    mark_key(top, "Only this language supports the link.", is_filled: true),
+    mark_key(top + 20.0, "Only one other language supports the link.", is_filled: false),
+  ])
+
+  Picture { title, size: point(atlas.width(), top + 20.0 + page_margin), body }
+}
+
+// The links, and over them the meanings.
+fn common_map(atlas: Atlas, is_covered: fn(Meaning) -> Bool) -> Html {
+  claim shows_map(result, atlas)
+
+  links = atlas.roads.keys().map(link => link_line(atlas, link))
+  meanings = List.filled_by(atlas.boxes.size, at => meaning_box(atlas, at, is_covered(at)))
+  svg.stack(links + meanings)
+}
+
+fn diamonds(atlas: Atlas, language: Language) -> Html {
+  svg.stack(atlas.roads.filter_map((link, road) => {
+    only = try atlas.network.candidates[link].only_language()
+    link_mark(road.mark, is_filled: only == language)
+  }))
 }
 
 fn word_outline(region: Region, outline: Outline) -> Html {
@@ -119,12 +142,8 @@ fn note(at: Point, text: Str) -> Html {
     """
 }
 
-fn links(atlas: Atlas) -> List<Html> {
-  atlas.roads.map((link, road) => link_line(atlas, link, road.route.points))
-}
-
 // A link is thicker the more languages support it, and dashed if only one does.
-fn link_line(atlas: Atlas, link: Link, points: [Point]) -> Html {
+fn link_line(atlas: Atlas, link: Link) -> Html {
   evidence = atlas.network.candidates[link]
   share = F64(evidence.support() - 1) / F64(atlas.lexicon.languages.size)
   (dashes, support) = match evidence.only_language() {
@@ -134,7 +153,7 @@ fn link_line(atlas: Atlas, link: Link, points: [Point]) -> Html {
 
   ends = "{atlas.lexicon.meanings[link.low]} – {atlas.lexicon.meanings[link.high]}"
   """
-    <path class="link" d="{svg.bent_line(points)}" fill="none" stroke="{link_color}" stroke-width="{number(1.3 + 3.0 * share.sqrt())}" stroke-dasharray="{dashes}"><title>{ends}: {support}</title></path>
+    <path class="link" d="{svg.bent_line(atlas.roads[link].route.points)}" fill="none" stroke="{link_color}" stroke-width="{number(1.3 + 3.0 * share.sqrt())}" stroke-dasharray="{dashes}"><title>{ends}: {support}</title></path>
 
     """
 }
@@ -170,16 +189,27 @@ fn diamond(class: Str, at: Point, is_filled: Bool) -> Html {
 fn diamond_path(at: Point) -> Text { "M{number(at.x)},{number(at.y)} m0,-6 l6,6 -6,6 -6,-6z" }
 
 fn meaning_box(atlas: Atlas, meaning: Meaning, is_covered: Bool) -> Html {
+  claim includes(result, placed_meaning(atlas, meaning))
+
   (text_color, edge_color) = if is_covered { (ink, link_color) } else { (faint_ink, faint_ink) }
+  """
+    <g class="meaning" fill="{text_color}" stroke="{edge_color}">{placed_meaning(atlas, meaning)}</g>
+
+    """
+}
+
+// All of a meaning but its colors. This mustn't depend on the panel, or rule 4 could break.
+fn placed_meaning(atlas: Atlas, meaning: Meaning) -> Html {
   box = atlas.boxes[meaning]
   var lines = List<Html>()
   for at, line in atlas.names[meaning] {
     y = box.low().y + 0.5 + F64(at + 1) * line_height
-    lines.push("<text x=\"{number(box.center.x)}\" y=\"{number(y)}\">{line}</text>")
+    lines.push(
+      "<text x=\"{number(box.center.x)}\" y=\"{number(y)}\" font-size=\"{number(name_size)}\" text-anchor=\"middle\" stroke=\"none\">{line}</text>"
+    )
   }
 
   """
-    <g class="meaning" font-size="{number(name_size)}" text-anchor="middle" fill="{text_color}"><title>{atlas.lexicon.meanings[meaning]}</title><rect x="{number(box.low().x)}" y="{number(box.low().y)}" width="{number(box.size().x)}" height="{number(box.size().y)}" rx="{number(corner_radius)}" fill="white" stroke="{edge_color}"/>{lines}</g>
-
+    <title>{atlas.lexicon.meanings[meaning]}</title><rect x="{number(box.low().x)}" y="{number(box.low().y)}" width="{number(box.size().x)}" height="{number(box.size().y)}" rx="{number(corner_radius)}" fill="white"/>{lines}
     """
 }

@@ -6,6 +6,26 @@ const curve_steps = 8
 
 pub data Picture { title: Text, size: Point, body: Html }
 
+pub spec fn includes(whole: Html, piece: Html) -> Bool {
+  opaque
+  whole.text().contains(piece.text())
+}
+
+// Paints the pieces one over another, with the last on top.
+pub fn stack(pieces: [Html]) -> Html {
+  claim every piece in pieces { includes(result, piece) }
+
+  Html.join(pieces)
+}
+
+pub proof fn includes_within(whole: Html, piece: Html, detail: Html) {
+  about includes(whole, piece), includes(piece, detail)
+
+  require includes(whole, piece), includes(piece, detail)
+
+  claim includes(whole, detail)
+}
+
 pub fn Picture.file(self) -> Text {
   (width, height) = (number(@size.x), number(@size.y))
   document: Html = """

@@ -10,7 +10,7 @@ import subprocess
 import tempfile
 import xml.etree.ElementTree as ET
 
-from drawing import SVG, Box, Panel, distance, fills, page_of, points_along, title, trace
+from drawing import SVG, Box, Panel, distance, fills, is_inked, page_of, points_along, title, trace
 
 # Positions are written to a tenth of a pixel.
 ROUNDING = 0.2
@@ -119,6 +119,7 @@ def check_meanings_are_named(panel):
         box, lines = panel.boxes[title(group)], group.findall(SVG + "text")
         assert panel.page.holds(box), title(group)
         assert " ".join(line.text for line in lines) == title(group)
+        assert is_inked(group.get("fill")) and all(line.get("stroke") == "none" for line in lines), title(group)
         for line in lines:
             assert abs(float(line.get("x")) - box.center()[0]) < ROUNDING, title(group)
             assert box.top < float(line.get("y")) < box.bottom, title(group)
