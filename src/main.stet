@@ -21,6 +21,15 @@ claim before Atlas.new(listed, inferred) {
   lexicon.parse returned listed and network.is_network_of(inferred, listed.words)
 }
 
+// Rule 4: a run makes one layout, and every picture that it saves shows that one.
+claim before Atlas.new(_, _) { not Atlas.new called }
+
+claim before save(_, picture) {
+  any Atlas.new(_, _) returned atlas { panels.shows_map(picture.body, atlas) }
+}
+
+claim never uses files except [files.read, io.make_folders, save]
+
 // Infers a network of meanings from the words that cover them in different languages.
 data Options {
   words: cli.FileOrDash,  // a CSV or TSV file with the columns language, word and meanings
@@ -57,6 +66,13 @@ fn save_panels(folder: Path, atlas: Atlas) {
 }
 
 fn save_sheet(path: Path, atlas: Atlas) {
+  claim before save(_, picture) {
+    svg.includes(picture.body, panels.overview(atlas).body)
+      and every language in 0..atlas.lexicon.languages.size {
+        svg.includes(picture.body, panels.for_language(atlas, language).body)
+      }
+  }
+
   languages = List.filled_by(atlas.lexicon.languages.size, at => panels.for_language(atlas, at))
   save(path, sheet.of(panels.map_title, [panels.overview(atlas)] + languages))
 }
