@@ -83,9 +83,18 @@ pub spec fn is_lexicon_of(lexicon: Lexicon, rows: [Row]) -> Bool {
     and has_words_of(lexicon, rows)
 }
 
+// Rule 7: the rows can come in any order. All that's printed or drawn is made from the Lexicon.
+pub proof fn row_order_is_ignored(a: [Row], b: [Row]) {
+  require every row: Row { a.has(row) == b.has(row) }
+  claim Lexicon.of(a) == Lexicon.of(b)
+
+  lexicon_is_unique(Lexicon.of(a), Lexicon.of(b), a, b)
+}
+
 // Reads a table that has the columns language, word and meanings.
 pub fn parse(text: Str) -> Lexicon {
   claim if succeeds { is_lexicon_of(result, read_rows(text)) }
+  claim if succeeds { result == Lexicon.of(read_rows(text)) }
   claim if read_rows(text) returns rows { fails == rows.is_empty() }
 
   rows = read_rows(text)
@@ -96,6 +105,7 @@ pub fn parse(text: Str) -> Lexicon {
 
 fn Lexicon.of(rows: [Row]) -> Lexicon {
   claim is_lexicon_of(result, rows)
+  claim is_in_standard_order(result, rows)
 
   languages = Names.of(rows.map(row => row.language))
   meanings = Names.of(rows.flat_map(row => row.meanings))
@@ -123,7 +133,7 @@ fn numbered(row: Row, languages: Names, meanings: Names) -> Word {
 
 // Makes one word of all the entries that have the same language and form.
 fn merged(entries: [Word]) -> List<Word> {
-  claim is_merger(result, entries)
+  claim is_merger(result, entries), are_in_order(result)
 
   covered = meanings_by_word(entries)
   words = covered.map((key, of_word) => Word {
@@ -200,14 +210,23 @@ type Names { spellings: List<Text>, numbers: Map<Text, Size> }
 
 fn Names.of(written: [Text]) -> Names {
   claim result.is_indexed(), numbers_once(result.spellings, written)
+  claim are_first_spellings(result.spellings, written)
 
   var names = Names { spellings: [], numbers: Map() }
   in_order = Set.of(written).keys().sorted_by(name => (unicode.name_key(name), name))
   prove every name: Text { in_order.has(name) == written.has(name) }
+  prove every i in 0..in_order.size {
+    every j in i..in_order.size {
+      if is_same_name(in_order[i], in_order[j]) { in_order[i] <= in_order[j] }
+    }
+  }
+
   for at, spelling in in_order {
     invariant names.is_indexed()
     invariant every name in names.spellings { written.has(name) }
     invariant every name in in_order[..at] { names.numbers.has(unicode.name_key(name)) }
+    invariant every name in names.spellings { in_order[..at].has(name) }
+    invariant are_first_spellings(names.spellings, in_order)
 
     key = unicode.name_key(spelling)
     if names.numbers.has(key) { continue }
@@ -215,6 +234,7 @@ fn Names.of(written: [Text]) -> Names {
     names.spellings.push(spelling)
   }
 
+  proof first_spellings_hold_for(names.spellings, in_order, written)
   names
 }
 

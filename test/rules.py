@@ -31,7 +31,7 @@ def run(rows):
 
 def check(languages):
     """Returns the panel of the common network."""
-    printed, files = run([f"{language},{form},{';'.join(sorted(word))}" for language, form, word in all_words(languages)])
+    printed, files = run(rows_of(languages))
     assert files.keys() == {f"{name}.svg" for name in ["network", "sheet", *languages]}
 
     overview = Panel(ET.fromstring(files["network.svg"]))
@@ -54,6 +54,17 @@ def check(languages):
     check_meanings_are_named(overview)
     check_sheet(ET.fromstring(files["sheet.svg"]), panels)
     return overview
+
+
+def check_row_order(languages, rng):
+    """Each meaning gets a row of its own, and the rows are shuffled."""
+    rows = [f"{language},{form},{meaning}" for language, form, word in all_words(languages) for meaning in sorted(word)]
+    rng.shuffle(rows)
+    assert run(rows) == run(rows_of(languages)), "rule 7"
+
+
+def rows_of(languages):
+    return [f"{language},{form},{';'.join(sorted(word))}" for language, form, word in all_words(languages)]
 
 
 def all_words(languages):

@@ -38,7 +38,9 @@ bent_count = 0
 for seed in SEEDS:
     try:
         rules.check({"crowded": make_crowded_language(seed)})
-        overview = rules.check(make_languages(seed))
+        languages = make_languages(seed)
+        overview = rules.check(languages)
+        rules.check_row_order(languages, random.Random(seed))
     except AssertionError as error:
         raise AssertionError(f"with seed {seed}") from error
     bent_count += sum(len(link.line) > 2 for link in overview.links.values())

@@ -71,3 +71,141 @@ proof fn merging_keeps_rows(lexicon: Lexicon, rows: [Row], entries: [Word]) {
     }
   }
 }
+
+spec fn name_is_before(a: Text, b: Text) -> Bool { unicode.name_key(a) < unicode.name_key(b) }
+
+// The names are in order, and each has the first of the spellings that were written for it.
+spec fn are_first_spellings(names: [Text], written: [Text]) -> Bool {
+  names.strictly_sorted(name_is_before) and every name in names {
+    every other in written {
+      if is_same_name(name, other) { name <= other }
+    }
+  }
+}
+
+spec fn word_is_before(a: Word, b: Word) -> Bool {
+  (a.language, unicode.name_key(a.form), a.form) < (b.language, unicode.name_key(b.form), b.form)
+}
+
+spec fn are_in_order(words: [Word]) -> Bool {
+  words.strictly_sorted(word_is_before)
+    and every word in words { word.meanings.strictly_sorted((a, b) => a < b) }
+}
+
+spec fn is_in_standard_order(lexicon: Lexicon, rows: [Row]) -> Bool {
+  are_first_spellings(lexicon.languages, rows.map(row => row.language))
+    and are_first_spellings(lexicon.meanings, rows.flat_map(row => row.meanings))
+    and are_in_order(lexicon.words)
+}
+
+proof fn first_spellings_hold_for(names: [Text], a: [Text], b: [Text]) {
+  require are_first_spellings(names, a), every name in b { a.has(name) }
+  claim are_first_spellings(names, b)
+}
+
+proof fn names_are_unique(first: [Text], second: [Text], a: [Text], b: [Text]) {
+  require every name: Text { a.has(name) == b.has(name) }
+  require numbers_once(first, a), are_first_spellings(first, a)
+  require numbers_once(second, b), are_first_spellings(second, b)
+  claim first == second
+
+  prove every name in first { second.has(name) }
+  prove every name in second { first.has(name) }
+
+  same_members_sorted(first, second, name_is_before)
+}
+
+proof fn word_keeps_meanings(
+  first: Lexicon,
+  second: Lexicon,
+  a: [Row],
+  b: [Row],
+  word: Word,
+  other: Word,
+) {
+  require every row in a { b.has(row) }
+  require first.languages == second.languages, first.meanings == second.meanings
+  require has_words_of(first, a), has_words_of(second, b)
+  require first.words.has(word), second.words.has(other), is_same_word(word, other)
+  claim every meaning in word.meanings { other.meanings.has(meaning) }
+
+  prove every meaning in word.meanings { other.meanings.has(meaning) } by {
+    prove any row in a { is_row_of(first, row, word) and gives(first, row, meaning) }
+    prove every row in a {
+      if is_row_of(first, row, word) and gives(first, row, meaning) { other.meanings.has(meaning) }
+    } by {
+      prove is_row_of(second, row, other) and gives(second, row, meaning)
+      prove any each in b {
+        is_row_of(second, each, other) and gives(second, each, meaning)
+      }
+    }
+  }
+}
+
+proof fn words_are_shared(first: Lexicon, second: Lexicon, a: [Row], b: [Row]) {
+  require every row: Row { a.has(row) == b.has(row) }
+  require first.languages == second.languages,
+    first.meanings == second.meanings,
+    all_differ(first.languages)
+  require has_words_of(first, a), are_in_order(first.words)
+  require has_words_of(second, b), are_in_order(second.words)
+  claim every word in first.words { second.words.has(word) }
+
+  prove every word in first.words {
+    any other in second.words { is_same_word(word, other) }
+  }
+
+  prove every word in first.words {
+    every other in second.words {
+      if is_same_word(word, other) { word.meanings == other.meanings }
+    }
+  } by {
+    if is_same_word(word, other) {
+      word_keeps_meanings(first, second, a, b, word, other)
+      word_keeps_meanings(second, first, b, a, other, word)
+      same_members_sorted(word.meanings, other.meanings, (x, y) => x < y)
+    }
+  }
+}
+
+proof fn words_are_unique(first: Lexicon, second: Lexicon, a: [Row], b: [Row]) {
+  require every row: Row { a.has(row) == b.has(row) }
+  require first.languages == second.languages,
+    first.meanings == second.meanings,
+    all_differ(first.languages)
+  require has_words_of(first, a), are_in_order(first.words)
+  require has_words_of(second, b), are_in_order(second.words)
+  claim first.words == second.words
+
+  words_are_shared(first, second, a, b)
+  words_are_shared(second, first, b, a)
+  same_members_sorted(first.words, second.words, word_is_before)
+}
+
+proof fn meanings_are_shared(a: [Row], b: [Row]) {
+  require every row in a { b.has(row) }
+  claim every name in a.flat_map(row => row.meanings) { b.flat_map(row => row.meanings).has(name) }
+}
+
+proof fn lexicon_is_unique(first: Lexicon, second: Lexicon, a: [Row], b: [Row]) {
+  require every row: Row { a.has(row) == b.has(row) }
+  require is_lexicon_of(first, a), is_in_standard_order(first, a)
+  require is_lexicon_of(second, b), is_in_standard_order(second, b)
+  claim first == second
+
+  meanings_are_shared(a, b)
+  meanings_are_shared(b, a)
+  names_are_unique(
+    first.languages,
+    second.languages,
+    a.map(row => row.language),
+    b.map(row => row.language),
+  )
+  names_are_unique(
+    first.meanings,
+    second.meanings,
+    a.flat_map(row => row.meanings),
+    b.flat_map(row => row.meanings),
+  )
+  words_are_unique(first, second, a, b)
+}
