@@ -64,12 +64,6 @@ proof fn merging_keeps_rows(lexicon: Lexicon, rows: [Row], entries: [Word]) {
       is_row_of(lexicon, row, word) == is_same_word(word, entries[at])
     }
   }
-
-  prove every at, row in rows {
-    every meaning: Meaning {
-      gives(lexicon, row, meaning) == entries[at].meanings.has(meaning)
-    }
-  }
 }
 
 spec fn name_is_before(a: Text, b: Text) -> Bool { unicode.name_key(a) < unicode.name_key(b) }
@@ -109,9 +103,6 @@ proof fn names_are_unique(first: [Text], second: [Text], a: [Text], b: [Text]) {
   require numbers_once(second, b), are_first_spellings(second, b)
   claim first == second
 
-  prove every name in first { second.has(name) }
-  prove every name in second { first.has(name) }
-
   same_members_sorted(first, second, name_is_before)
 }
 
@@ -128,18 +119,6 @@ proof fn word_keeps_meanings(
   require has_words_of(first, a), has_words_of(second, b)
   require first.words.has(word), second.words.has(other), is_same_word(word, other)
   claim every meaning in word.meanings { other.meanings.has(meaning) }
-
-  prove every meaning in word.meanings { other.meanings.has(meaning) } by {
-    prove any row in a { is_row_of(first, row, word) and gives(first, row, meaning) }
-    prove every row in a {
-      if is_row_of(first, row, word) and gives(first, row, meaning) { other.meanings.has(meaning) }
-    } by {
-      prove is_row_of(second, row, other) and gives(second, row, meaning)
-      prove any each in b {
-        is_row_of(second, each, other) and gives(second, each, meaning)
-      }
-    }
-  }
 }
 
 proof fn words_are_shared(first: Lexicon, second: Lexicon, a: [Row], b: [Row]) {

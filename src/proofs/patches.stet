@@ -73,6 +73,8 @@ proof fn merging_keeps_leaders(
   claim leads_to_leaders(links, word, after)
 
   joins_backward(links, word, a, b)
+
+  // The leader that was lost reaches a by way of b.
   joins_backward(links, word, b, before[b])
   joins_through(links, word, before[b], b, a)
 }
