@@ -10,7 +10,7 @@ import subprocess
 import tempfile
 import xml.etree.ElementTree as ET
 
-from drawing import SVG, Box, Panel, distance, fills, is_inked, page_of, points_along, title, trace
+from drawing import SVG, Box, Panel, area_of, distance, fills, is_inked, page_of, points_along, title, trace
 
 # Positions are written to a tenth of a pixel.
 ROUNDING = 0.2
@@ -48,6 +48,7 @@ def check(languages):
         assert panel.boxes == overview.boxes and panel.links == overview.links, f"rule 4: {language}"
         check_meanings_are_named(panel)
         check_outlines(panel, words)
+        check_outlines_are_named(panel)
         assert [mark.area for mark in panel.diamonds] == [mark.area for mark in overview.diamonds], language
         check_marks(panel, language)
 
@@ -195,6 +196,15 @@ def check_outlines(panel, words):
         held = {meaning for meaning, box in near.items() if fills(rings, box.center())}
         assert held == words[form], f"rule 5: {form} in {panel.title}"
         assert not any(box.is_hit_by(ring) for box in near.values() for ring in rings), f"rule 5: {form} cuts a box"
+
+
+def check_outlines_are_named(panel):
+    """The outlines are drawn from the largest down, and their tags in the opposite order."""
+    for path, tag in zip(reversed(panel.of_class("word")), panel.of_class("tag"), strict=True):
+        name, (rect, text) = title(path), tag
+        assert text.text == (name if len(name) <= 24 else name[:23] + "…"), f"{name} in {panel.title}"
+        assert is_inked(path.get("stroke")) and rect.get("fill") == path.get("stroke"), name
+        assert area_of(rect).is_hit_by(trace(path.get("d"))[0]), f"{name} isn't on its outline in {panel.title}"
 
 
 def check_sheet(sheet, panels):
