@@ -15,7 +15,7 @@
    that the word doesn't cover.
 2. No link is spare: without any one of them, rule 1 would break for some word.
 3. A language counts once toward a link's support, however many of its words cover both ends, and a
-   link is marked exactly when one language supports it.
+   link is marked exactly when one language supports it. The mark is on that link, and I can see it.
 4. A meaning is in the same place in every panel.
 5. A word's outline holds all of its meanings and no others.
 6. No meaning hides another, and no link runs through a meaning that isn't one of its ends.
@@ -28,9 +28,14 @@
   to the first meanings in the alphabet.
 - Links are tried for removal in the opposite order: least support first.
 - Languages and meanings that differ only in case are the same, and are shown in the spelling that
-  sorts first. Words that differ in case are different, since some transcriptions depend on it.
+  sorts first. That includes `ß` and `ss`. Words that differ in case are different, since some
+  transcriptions depend on it.
 - Words of one language that cover the very same meanings share one outline. An outline has a hole
   where the word's links run around a meaning that it doesn't cover.
+- A link's diamond or number goes near its middle if no other link is close there, and otherwise
+  where the link has the most room.
+- A name on an outline that has no free place may cover another name or part of a meaning's box, but
+  diamonds are drawn over it.
 - A name on an outline is cut at 24 characters. The list below the map has it in full.
 - A panel's file is named after its language in lower case, with hyphens for spaces and punctuation.
   If that name is taken, it gets `-2`, `-3` and so on.

@@ -51,20 +51,40 @@ infer, but a tangled map of 1,000 meanings takes a second or more for each panel
 
 ## What's proved and what's tested
 
-Proved of the inferred network, for any list of words:
+Proved for any list, from its rows as they were read:
 
-- There's a path of links between any two meanings of a word, through only meanings that it covers.
-- Without any one of the links, that would be false for some word.
-- A link's supporters are exactly the languages with a word that covers both of its ends, as a set,
-  so each counts once.
+- The words are those of the rows. Each has all the meanings of its rows and no others, and each
+  language and each meaning has one number, whatever its case.
+- The same rows in any order give the same numbered list, which is all that the rest works from.
+- The table and the pictures are made from that list, and from a network in which:
+  - There's a path of links between any two meanings of a word, through only meanings that it covers.
+  - Without any one of the links, that would be false for some word.
+  - A link's supporters are exactly the languages with a word that covers both of its ends, as a
+    set, so each counts once.
+- A run makes one layout. Every panel has each meaning's box and name, and each link, as the very
+  same SVG text, apart from the meanings' colors. So meanings keep their positions.
+- The sheet has the whole drawing of the network's panel, and of every language's.
 
-The proofs cover runs that finish. They don't say that the network is the smallest possible, and a
-greedy search doesn't always find that one.
+Where the proofs stop:
+
+- They cover runs that finish. They don't say that the network is the smallest possible, and a
+  greedy search doesn't always find that one.
+- They start after the CSV is split into cells and their spacing and accents are tidied. Which names
+  differ only in case is left to the library's `unicode.name_key`.
+- They say that a panel contains that SVG text, just before it's written to a file. They don't say
+  that the text draws the right shape, or that nothing else in the panel moves, repeats or covers it.
+- Nothing is proved about distances on the page.
 
 Only tested:
 
-- Reading the list, and that the order of its rows has no effect.
+- Reading the cells.
 - That the links are chosen in the greedy order, which is compared with a slow model.
-- The table and the pictures: that they show the network's links, support and marks, that meanings
-  keep their places, that boxes don't overlap and links go around them, and that an outline holds
-  just its word's meanings.
+- That the table and the pictures show the right support, dashes, widths and marks.
+- That boxes don't overlap, and that links go around them.
+- That each diamond and number is on its own link, and that nothing hides it. In a tangled map two
+  links can run together all the way, and then a mark has to lie on both.
+- That a panel outlines its own language's words, and that an outline holds just its word's meanings.
+- That each panel is saved under its language's name, and has a place of its own on the sheet.
+
+test/rules.py checks the table and the pictures by reading the saved SVG files, for one large list
+and for 200 tangled or crowded ones. No rule relies on a check at run time.
