@@ -94,6 +94,22 @@ test "a sheet never replaces the list of words" with scenarios {
   })
 }
 
+test "a sheet never replaces the list of words that came from standard input" with scenarios {
+  with_tool(() => {
+    expect run_command("- --sheet trees.csv", input: trees)
+      == refusal(2, "--sheet would replace the list of words")
+    expect read_file("trees.csv") == trees
+  })
+}
+
+test "a panel never replaces the list of words" with scenarios {
+  with_tool(() => {
+    write_file("german.svg", trees)
+    expect run_command("german.svg --out .") == refusal(2, "--out would replace the list of words")
+    expect read_file("german.svg") == trees
+  })
+}
+
 test "the order of the rows changes nothing that's printed or drawn" with scenarios {
   with_tool(() => {
     rows = trees.lines()
