@@ -43,9 +43,12 @@ Options is cli.Cli {
 
 type Failure = bad_options(Text) | bad_input(Text) | read_failed(Text) | write_failed(Text)
 
-fn read_lexicon(file: cli.FileOrDash) -> Lexicon {
-  bytes = io.reader_or_stdin(file.path()).read_all() catch e { fail Failure.read_failed("{e}") }
-  text = bytes.utf8() else fail Failure.bad_input("the list of words isn't in UTF-8")
+fn read_list(file: cli.FileOrDash) -> List<u8> {
+  io.reader_or_stdin(file.path()).read_all() catch e { fail Failure.read_failed("{e}") }
+}
+
+fn parse_list(list: [u8]) -> Lexicon {
+  text = list.utf8() else fail Failure.bad_input("the list of words isn't in UTF-8")
   lexicon.parse(text) catch e {
     fail Failure.bad_input(match e {
       lexicon.Problem(problem) => problem.message()
@@ -77,18 +80,33 @@ fn save_sheet(path: Path, atlas: Atlas) {
   save(path, sheet.of(panels.map_title, [panels.overview(atlas)] + languages))
 }
 
-fn would_replace_input(options: Options) -> Bool {
-  input = options.words.path() else return false
-  output = options.sheet else return false
-  io.is_same_file(input, output.path()) catch e { fail Failure.read_failed("{e}") }
+// The list is known by its contents, since it has no name if it came from standard input.
+fn holds_list(path: Path, list: [u8]) -> Bool {
+  found = io.stat(path) else return false
+  found.kind == :file and found.size == list.size and io.read(path) == list
 }
 
-fn run(options: Options) {
-  if would_replace_input(options) {
+// This comes before any picture is saved, so that a refusal changes nothing.
+fn check_outputs(options: Options, list: [u8], languages: [Text]) {
+  if options.sheet is some(file) and holds_list(file.path(), list) {
     fail Failure.bad_options("--sheet would replace the list of words")
   }
 
-  parsed = read_lexicon(options.words)
+  folder = options.out else return
+  for name in [file_names.overview] + file_names.for_languages(languages) {
+    if holds_list("{folder.path()}/{name}", list) {
+      fail Failure.bad_options("--out would replace the list of words")
+    }
+  }
+}
+
+fn run(options: Options) {
+  list = read_list(options.words)
+  parsed = parse_list(list)
+  check_outputs(options, list, parsed.languages) catch io.Error(e) {
+    fail Failure.write_failed("{e}")
+  }
+
   inferred = network.infer(parsed.words)
   write_results(options, parsed, inferred) catch e { fail Failure.write_failed("{e}") }
 }
