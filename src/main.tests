@@ -110,6 +110,14 @@ test "a panel never replaces the list of words" with scenarios {
   })
 }
 
+test "a sheet never replaces a panel of the same run" with scenarios {
+  with_tool(() => {
+    expect run_command("trees.csv --out . --sheet network.svg")
+      == refusal(2, "--sheet would replace network.svg, which --out saves")
+    expect read_file("network.svg") is none
+  })
+}
+
 test "the order of the rows changes nothing that's printed or drawn" with scenarios {
   with_tool(() => {
     rows = trees.lines()
