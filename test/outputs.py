@@ -20,6 +20,7 @@ LISTS = ["words.csv", "maps/words.csv", "maps/network.svg", "maps/german.svg"]
 COMMANDS = ['"$0" {list} {options}', '"$0" shortcut {options}', '"$0" - {options} < {list}', 'cat {list} | "$0" - {options}']
 FOLDERS = [None, "maps", "alias/", "new"]
 SHEETS = [None, "all.svg", "maps/all.svg", "words.csv", "./alias/words.csv", "shortcut"]
+SHEETS += [f"{folder}/{name}" for folder in ["maps", "alias"] for name in PANELS]
 
 
 def contents(root):
@@ -51,7 +52,7 @@ def check(root, words, command, folder, sheet):
     after = contents(root)
 
     assert after[root / words] == WORDS, "the list was replaced"
-    if root / words in dict(wanted):
+    if root / words in dict(wanted) or len(dict(wanted)) < len(wanted):
         assert run.returncode == 2 and b"would replace" in run.stderr and after == before, run
     else:
         assert run.returncode == 0, run
