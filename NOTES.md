@@ -42,6 +42,7 @@
 - `--out` makes its folder and replaces the files that it writes, but removes none. So the panel of
   a language that was dropped from the list stays there, with the old layout.
 - `--out` and `--sheet` refuse to replace a file that holds the very list that was read, even if it
-  came from standard input. Then nothing is saved.
+  came from standard input. `--sheet` also refuses the place of a panel that `--out` saves. Then
+  nothing is saved.
 - A row that lacks its language, word or meanings is an error, unless the whole row is blank. So is a list
   with no words.

@@ -61,7 +61,6 @@ fn parse_list(list: [u8]) -> Lexicon {
 fn save(path: Path, picture: Picture) { io.save(path, picture.file(), durable: false) }
 
 fn save_panels(folder: Path, atlas: Atlas) {
-  io.make_folders(folder)
   save("{folder}/{file_names.overview}", panels.overview(atlas))
   for language, name in file_names.for_languages(atlas.lexicon.languages) {
     save("{folder}/{name}", panels.for_language(atlas, language))
@@ -86,16 +85,25 @@ fn holds_list(path: Path, list: [u8]) -> Bool {
   found.kind == :file and found.size == list.size and io.read(path) == list
 }
 
-// This comes before any picture is saved, so that a refusal changes nothing.
-fn check_outputs(options: Options, list: [u8], languages: [Text]) {
+// This comes before any picture is saved, so that a refusal changes no file.
+fn prepare_outputs(options: Options, list: [u8], languages: [Text]) {
+  // The sheet's path may lead through this folder, and can't be checked until it's there.
+  if options.out is some(folder) { io.make_folders(folder.path()) }
+
   if options.sheet is some(file) and holds_list(file.path(), list) {
     fail Failure.bad_options("--sheet would replace the list of words")
   }
 
   folder = options.out else return
   for name in [file_names.overview] + file_names.for_languages(languages) {
-    if holds_list("{folder.path()}/{name}", list) {
+    panel: Path = "{folder.path()}/{name}"
+    if holds_list(panel, list) {
       fail Failure.bad_options("--out would replace the list of words")
+    }
+
+    // Unlike `is_same_file`, this can compare files that don't exist yet.
+    if options.sheet is some(file) and io.is_within(file.path(), panel) {
+      fail Failure.bad_options("--sheet would replace {name}, which --out saves")
     }
   }
 }
@@ -103,7 +111,7 @@ fn check_outputs(options: Options, list: [u8], languages: [Text]) {
 fn run(options: Options) {
   list = read_list(options.words)
   parsed = parse_list(list)
-  check_outputs(options, list, parsed.languages) catch io.Error(e) {
+  prepare_outputs(options, list, parsed.languages) catch io.Error(e) {
     fail Failure.write_failed("{e}")
   }
 

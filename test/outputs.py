@@ -1,7 +1,7 @@
 #!/usr/bin/env python3
 """Tries the list of words and the pictures in each other's places, in a real folder.
 
-A run must save every picture and leave the list alone, or else refuse and change nothing.
+A run must save every picture and leave the list alone, or else refuse and change no file.
 """
 import itertools
 import os
@@ -21,6 +21,9 @@ COMMANDS = ['"$0" {list} {options}', '"$0" shortcut {options}', '"$0" - {options
 FOLDERS = [None, "maps", "alias/", "new"]
 SHEETS = [None, "all.svg", "maps/all.svg", "words.csv", "./alias/words.csv", "shortcut"]
 SHEETS += [f"{folder}/{name}" for folder in ["maps", "alias"] for name in PANELS]
+
+# These lead nowhere until `--out new` has made its folder.
+LATE_SHEETS = ["new/all.svg", "new/german.svg", "new/../all.svg", "new/../words.csv"]
 
 
 def contents(root):
@@ -60,7 +63,8 @@ def check(root, words, command, folder, sheet):
         assert sorted(changed.items()) == sorted(wanted), changed
 
 
-for case in itertools.product(LISTS, COMMANDS, FOLDERS, SHEETS):
+cases = [*itertools.product(LISTS, COMMANDS, FOLDERS, SHEETS), *itertools.product(LISTS, COMMANDS, ["new"], LATE_SHEETS)]
+for case in cases:
     with tempfile.TemporaryDirectory(dir=".") as root:
         try:
             check(Path(root).resolve(), *case)
