@@ -30,6 +30,8 @@
 - Languages and meanings that differ only in case are the same, and are shown in the spelling that
   sorts first. That includes `ß` and `ss`. Words that differ in case are different, since some
   transcriptions depend on it.
+- Invisible characters, such as direction marks, soft hyphens and zero-width spaces, are dropped.
+  The joiners and selectors that shape letters are kept, unless the rest of the name is ASCII.
 - Words of one language that cover the very same meanings share one outline. An outline has a hole
   where the word's links run around a meaning that it doesn't cover.
 - A link's diamond or number goes near its middle if no other link is close there, and otherwise

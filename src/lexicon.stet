@@ -192,7 +192,7 @@ fn separator(text: Str) -> csv.Separator {
 }
 
 fn column_name(heading: Str) -> Text {
-  name = unicode.name_key(heading)
+  name = unicode.name_key(tidy(heading))
   if name == "meaning" { "meanings" } else { name }
 }
 
@@ -202,8 +202,22 @@ fn required_cell(reader: csv.Reader, column: Str) -> Text {
   cell
 }
 
-// Removes the differences that nobody can see: spacing, and how an accent was typed.
-fn tidy(text: Str) -> Text { unicode.nfc(unicode.words(text).join(" ")) }
+// Removes the differences that nobody can see: invisible characters, spacing, and how an accent was
+// typed. Some invisible characters shape letters outside ASCII, so a name that has any keeps those.
+fn tidy(text: Str) -> Text {
+  plain = single_spaced(text, c => unicode.is_default_ignorable(c))
+  if plain.is_ascii() { plain } else { unicode.nfc(single_spaced(text, c => is_layout_hint(c))) }
+}
+
+fn single_spaced(text: Str, is_dropped: fn(Char) -> Bool) -> Text {
+  unicode.words(unicode.split_where(text, is_dropped).join("")).join(" ")
+}
+
+// These say which way text runs or where a line may break, and are never part of a spelling.
+fn is_layout_hint(c: Char) -> Bool {
+  c is '\u{ad}' | '\u{61c}' | '\u{200b}' | '\u{200e}' | '\u{200f}' | '\u{feff}'
+    or c is '\u{202a}'..='\u{202e}' | '\u{2060}'..='\u{206f}'
+}
 
 // Names in alphabetical order, where those that differ only in case are one name.
 type Names { spellings: List<Text>, numbers: Map<Text, Size> }
