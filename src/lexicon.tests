@@ -26,6 +26,19 @@ test "the same list can be written in several ways" {
   expect parse(text) == parse("{header}Danish,træ,tree; wood\n")
 }
 
+test "a blank row is skipped, even if it's short or above the header" {
+  row = "Danish,træ,tree; wood\n"
+  expect parse(each("{header}{row} \n", ",,\n{header}{row}")) == parse("{header}{row}")
+}
+
+test "the headings of other columns don't matter" {
+  text = each(
+    "language,word,note,meanings,Note\nDanish,træ,,tree; wood,\n",
+    "language\tword\tmeanings\tsource (author, year, title, page, line)\nDanish\ttræ\ttree; wood\t\n",
+  )
+  expect parse(text) == parse("{header}Danish,træ,tree; wood\n")
+}
+
 test "case tells words apart, but not languages or meanings" {
   lexicon = parse("{header}Sanskrit,kAla,Time\nsanskrit,kala,time\n")
   expect lexicon.languages == ["Sanskrit"] and lexicon.meanings == ["Time"]
