@@ -131,6 +131,58 @@ test "every row is read, with all of its meanings" (typed: List<TypedRow>) {
   expect read_rows(text) == expected
 }
 
+// Quotes a cell only if it has to, as a spreadsheet does.
+fn written_row(cells: [Text], between: Str) -> Text {
+  cells
+    .map(cell => {
+      is_plain = not [between, "\"", "\n"].any(special => cell.contains(special))
+      if is_plain { copy cell } else { "\"{cell.replace("\"", "\"\"")}\"" }
+    })
+    .join(between)
+}
+
+test "other columns and blank rows change nothing, whatever the separator" (seed: u64) {
+  var rng = random.new(seed)
+  between = [",", "\t", ";", "|"][rng.below(4)]
+  others: List<Text> = ["", "note", "Note", "a,b,c,d,e,f,g", "a;b;c;d;e;f;g", "two\nlines", "\"a\""]
+  var columns: List<List<Text>> = [
+    ["language", "A", "B"],
+    ["word", "x", "y"],
+    ["meanings", "a;b", "c"],
+  ]
+  for _ in 0..rng.below(4) {
+    columns.push(List.filled_by(3, _ => others[rng.below(others.size)]))
+  }
+
+  rng.shuffle(edit columns)
+  var lines = List.filled_by(3, at => written_row(columns.map(column => column[at]), between))
+  for _ in 0..rng.below(4) {
+    blank = List.filled_by(rng.below(6), _ => " ".repeat(rng.below(2)))
+    lines.insert(rng.below(lines.size + 1), written_row(blank, between))
+  }
+
+  text = each("", "\u{feff}") + lines.join(each("\n", "\r\n"))
+  expect parse(text) == parse("{header}A,x,a;b\nB,y,c")
+}
+
+test "a list is refused if it isn't clear which cell is which" {
+  expect parse("language,word,meaning,Meanings\na,b,c,d") fails csv.ParseError {
+    kind: :duplicate_column,
+    line: 1,
+  }
+
+  expect parse("language,note,word,meanings\n{each("a,b,c", "a,b,c,d,e")}") fails csv.ParseError {
+    kind: :wrong_cell_count,
+    line: 2,
+  }
+}
+
+test "a missing column is named, whatever the separator" {
+  expect parse(
+    "language,gloss,word\n".replace(",", each(",", "\t", ";", "|"))
+  ) fails Problem.missing_column("meanings")
+}
+
 test "the order of the rows doesn't matter" (seed: u64) {
   var rows = copy trees.lines()[1..], rng = random.new(seed)
   rows.push("danish,Træ,TREE")
