@@ -162,21 +162,28 @@ fn meanings_by_word(entries: [Word]) -> Covered {
   covered
 }
 
+const columns: List<Text> = ["language", "word", "meanings"]
+
 fn read_rows(text: Str) -> List<Row> {
-  var reader = csv.named_reader(text, separator(text))
-  reader.rename_columns(column_name)
-  for column in ["language", "word", "meanings"] {
-    if not reader.names.has(column) { fail Problem.missing_column(column) }
+  var reader = csv.reader(text, separator(text))
+  header = read_header(edit reader)
+  for column in columns {
+    count = header.count(name => name == column)
+    if count == 0 { fail Problem.missing_column(column) }
+    if count > 1 {
+      fail csv.ParseError { line: reader.line, kind: :duplicate_column }
+    }
   }
 
   var rows = List<Row>()
-  while reader.next() {
-    // Spreadsheets write an empty row as a line of separators.
-    if reader.row.all(cell => tidy(cell).is_empty()) { continue }
+  while next_filled_row(edit reader) {
+    if reader.row.size != header.size {
+      fail csv.ParseError { line: reader.line, kind: :wrong_cell_count }
+    }
 
-    language = required_cell(reader, "language")
-    form = required_cell(reader, "word")
-    names = required_cell(reader, "meanings").split(';').map(name => tidy(name))
+    language = required_cell(reader, header, "language")
+    form = required_cell(reader, header, "word")
+    names = required_cell(reader, header, "meanings").split(';').map(name => tidy(name))
     meanings = names.filter(name => not name.is_empty())
     if meanings.is_empty() { fail Problem.blank_cell(reader.line, "meanings") }
     rows.push(Row { language, form, meanings })
@@ -185,10 +192,28 @@ fn read_rows(text: Str) -> List<Row> {
   rows
 }
 
-// Only the header decides, because the other rows have semicolons between their meanings.
+// Takes the one that finds most of the columns. A guess by counting cells would be misled by the
+// semicolons between meanings, or the commas in another column's heading.
 fn separator(text: Str) -> csv.Separator {
-  (header, _) = text.trim_start().cut('\n')
-  csv.guess_separator(header)
+  choices: List<csv.Separator> = [',', '\t', ';', '|']
+  choices.max_by(choice => {
+    var reader = csv.reader(text, choice)
+    header = read_header(edit reader) catch _ { return -1 }
+    columns.count(column => header.has(column))
+  }) else panic("there are choices")
+}
+
+fn read_header(edit reader: csv.Reader) -> List<Text> {
+  if next_filled_row(edit reader) { reader.row.map(heading => column_name(heading)) } else { [] }
+}
+
+// Spreadsheets write an empty row as a line of separators.
+fn next_filled_row(edit reader: csv.Reader) -> Bool {
+  while reader.next() {
+    if reader.row.any(cell => not tidy(cell).is_empty()) { return true }
+  }
+
+  false
 }
 
 fn column_name(heading: Str) -> Text {
@@ -196,8 +221,9 @@ fn column_name(heading: Str) -> Text {
   if name == "meaning" { "meanings" } else { name }
 }
 
-fn required_cell(reader: csv.Reader, column: Str) -> Text {
-  cell = tidy(reader.get(column) else panic("the header was checked for this column"))
+fn required_cell(reader: csv.Reader, header: [Text], column: Str) -> Text {
+  at = header.find(column) else panic("the header was checked for this column")
+  cell = tidy(reader.row[at])
   if cell.is_empty() { fail Problem.blank_cell(reader.line, column) }
   cell
 }
