@@ -30,6 +30,13 @@ test "where there's room, tags hide no text and no link" {
   }
 }
 
+test "where tags have to overlap, they still hide no meaning" {
+  rows = "abd ac ace ad ae b bcd bd bde be c cd cde ce d de e".words()
+    .map(word => "A,a rather long word for {word},{word.char_list().map(c => "{c}").join(";")}")
+  atlas = samples.atlas_for("language,word,meanings\n{rows.join("\n")}")
+  for (tag, _) in tags_for(atlas, 0) { expect not atlas.boxes.any(box => box.overlaps(tag.area)) }
+}
+
 test "a very long word is cut short" {
   atlas = samples.atlas_for("language,word,meanings\nA,{"a".repeat(99)},b")
   expect tags_for(atlas, 0)[0].0.text == "{"a".repeat(23)}…"
