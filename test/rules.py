@@ -127,9 +127,11 @@ def check_nothing_is_in_the_way(panel):
 
 
 def check_meanings_are_named(panel):
+    """The first cover is the page's background, and each meaning's own box is another."""
     for group in panel.of_class("meaning"):
         box, lines = panel.boxes[title(group)], group.findall(SVG + "text")
         assert panel.page.holds(box), title(group)
+        assert sum(area.overlaps(box) for area, _ in panel.covers[1:]) == 1, f"rule 6: {title(group)} is covered"
         assert " ".join(line.text for line in lines) == title(group)
         assert is_inked(group.get("fill")) and all(line.get("stroke") == "none" for line in lines), title(group)
         for line in lines:

@@ -26,18 +26,19 @@ def make_languages(seed):
     return languages
 
 
-def make_crowded_language(seed):
+def make_crowded_language(seed, most_meanings, most_words):
     """Long words for a few meanings leave little room for their names."""
     rng = random.Random(seed)
-    meanings = "abcde"[: rng.randint(3, 5)]
-    words = [set(rng.sample(meanings, rng.choice([1, 2, 2, 3]))) for _ in range(rng.randint(4, 14))]
+    meanings = "abcdefghi"[: rng.randint(3, most_meanings)]
+    words = [set(rng.sample(meanings, rng.choice([1, 2, 2, 3]))) for _ in range(rng.randint(4, most_words))]
     return {f"a rather long word for {''.join(sorted(word))}": word for word in words}
 
 
 bent_count = 0
 for seed in SEEDS:
     try:
-        rules.check({"crowded": make_crowded_language(seed)})
+        rules.check({"crowded": make_crowded_language(seed, 5, 14)})
+        rules.check({"crowded": make_crowded_language(seed, 9, 40)})
         languages = make_languages(seed)
         overview = rules.check(languages)
         rules.check_row_order(languages, random.Random(seed))
