@@ -18,7 +18,7 @@
    link is marked exactly when one language supports it. The mark is on that link, and I can see it.
 4. A meaning is in the same place in every panel.
 5. A word's outline holds all of its meanings and no others.
-6. No meaning hides another, and no link runs through a meaning that isn't one of its ends.
+6. Nothing hides a meaning, and no link runs through a meaning that isn't one of its ends.
 7. The order of my rows doesn't change the map.
 
 ## Other rules
@@ -36,8 +36,8 @@
   where the word's links run around a meaning that it doesn't cover.
 - A link's diamond or number goes near its middle if no other link is close there, and otherwise
   where the link has the most room.
-- A name on an outline that has no free place may cover another name or part of a meaning's box, but
-  diamonds are drawn over it.
+- A name on an outline that has no free place may cover another name, rather than a meaning. Diamonds
+  are drawn over it.
 - A name on an outline is cut at 24 characters. The list below the map has it in full.
 - A panel's file is named after its language in lower case, with hyphens for spaces and punctuation.
   If that name is taken, it gets `-2`, `-3` and so on.

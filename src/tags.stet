@@ -17,6 +17,8 @@ const bite = 2.5
 const max_columns = 24
 
 // What it costs to cover each kind of thing. A tag at the top of its outline is otherwise free.
+// A hidden word can be found in the legend, but a hidden meaning can't be found at all.
+const meaning_cost = 1_000_000.0
 const text_cost = 1000.0
 const link_cost = 30.0
 const outline_cost = 6.0
@@ -34,18 +36,20 @@ pub fn place(atlas: Atlas, names: [Text], outlines: [Outline]) -> List<Tag> {
     sides: outline.outer.sides(),
   })
 
-  var texts = atlas.boxes + marks, tags = List<Tag>()
+  var texts = marks, tags = List<Tag>()
   for at, outline in outlines {
     text = unicode.truncate(names[at], max_columns)
     half = point(max(lettering.bold_width(text, font_size) / 2.0 + 5.0, radius), radius)
 
     // Only what's near can be in the way.
     near = borders[at].extent.grown(2.0 * half.x)
+    near_boxes = atlas.boxes.filter(box => box.overlaps(near))
     near_texts = texts.filter(rect => rect.overlaps(near))
     near_links = links.filter(link => link.hits(near))
     var choices = spots(outline, half, atlas.frame)
     for edit spot in choices {
       room = spot.area.grown(breathing_room)
+      spot.cost += meaning_cost * F64(near_boxes.count(box => box.overlaps(room)))
       spot.cost += text_cost * F64(near_texts.count(rect => rect.overlaps(room)))
       spot.cost += link_cost * F64(near_links.count(link => link.hits(room)))
     }
