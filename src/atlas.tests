@@ -1,4 +1,5 @@
 import ./samples
+import ./svg
 
 test "every box and link is inside the frame, and no mark is hidden by a box" (seed: u64) {
   atlas = samples.atlas_for(samples.random_list(seed))
@@ -17,4 +18,15 @@ test "a long name widens the page" {
   name = "Ab".repeat(50)
   atlas = samples.atlas_for("language,word,meanings\n{name},a,b")
   expect atlas.width() > lettering.width(name, title_size)
+}
+
+test "a link that others would cover from end to end still has a place of its own for its mark" {
+  atlas = samples.atlas_for(samples.all_linked(12))
+  for link, road in atlas.roads {
+    for other, crossing in atlas.roads {
+      if other == link { continue }
+      line = Route { points: svg.along_bent_line(crossing.route.points) }
+      expect line.segments().all(segment => segment.distance(road.mark) > 2.5)
+    }
+  }
 }
