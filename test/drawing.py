@@ -81,12 +81,6 @@ def distance(point, line):
     return min(math.dist(point, nearest(a, b)) for a, b in zip(line, line[1:]))
 
 
-def points_along(line, spacing):
-    for a, b in zip(line, line[1:]):
-        count = math.ceil(math.dist(a, b) / spacing)
-        yield from (tuple(start + (end - start) * step / count for start, end in zip(a, b)) for step in range(count))
-
-
 def fills(rings, point):
     """Follows the even-odd rule."""
     x, y = point

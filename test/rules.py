@@ -10,7 +10,7 @@ import subprocess
 import tempfile
 import xml.etree.ElementTree as ET
 
-from drawing import SVG, Box, Panel, area_of, distance, fills, is_inked, page_of, points_along, title, trace
+from drawing import SVG, Box, Panel, area_of, distance, fills, is_inked, page_of, title, trace
 
 # Positions are written to a tenth of a pixel.
 ROUNDING = 0.2
@@ -169,22 +169,13 @@ def check_marks_are_apart(panel):
         assert not a.area.grown(-ROUNDING).overlaps(b.area), f"rule 3: {b} hides {a}"
 
     extents = [(link, Box.around(link.line)) for link in panel.links.values()]
-    obstacles = [*panel.boxes.values(), *(mark.area for mark, _ in marked)]
-
-    def is_clear(at, own, room):
-        near = Box(*at, *at).grown(room)
-        return all(link is own or not extent.overlaps(near) or distance(at, link.line) > room for link, extent in extents)
-
     for mark, own in marked:
         assert panel.page.holds(mark.area), f"rule 3: {mark} is off the page"
         assert not any(box.overlaps(mark.area.grown(-ROUNDING)) for box in panel.boxes.values()), f"rule 3: a box meets {mark}"
 
-        # Links that bend around the same boxes can run together from end to end. Only that is an excuse.
-        if not is_clear(mark.area.center(), own, 2.5):
-            reach = max((mark.area.right - mark.area.left) / 2, 9) + 5
-            for at in points_along(own.line, spacing=5):
-                is_free = not any(area.overlaps(Box(*at, *at).grown(reach)) for area in obstacles if area is not mark.area)
-                assert not (is_free and is_clear(at, own, 5)), f"rule 3: {mark} is on another link, and {at} is clear"
+        for link, extent in extents:
+            is_near = link is not own and extent.overlaps(mark.area)
+            assert not (is_near and distance(mark.area.center(), link.line) <= 2.5), f"rule 3: {mark} is on another link"
 
 
 def check_outlines(panel, words):
