@@ -81,8 +81,8 @@ Only tested:
 - That the links are chosen in the greedy order, which is compared with a slow model.
 - That the table and the pictures show the right support, dashes, widths and marks.
 - That boxes don't overlap, and that links go around them.
-- That each diamond and number is on its own link, and that nothing hides it. In a tangled map two
-  links can run together all the way, and then a mark has to lie on both.
+- That each diamond and number is on its own link and on no other, and that nothing hides it. A
+  map as dense as 45 meanings that are all linked has no room for that, and some marks lie on two links.
 - That a panel outlines its own language's words, and that an outline holds just its word's meanings.
 - That each panel is saved under its language's name, and has a place of its own on the sheet.
 

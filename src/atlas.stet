@@ -50,8 +50,11 @@ pub fn Atlas.new(take lexicon: Lexicon, take network: Network) -> Atlas {
   frame = Rect { center: half + point(0.0, heading_height), half }
   for edit box in boxes { box.center += frame.center - extent.center }
 
-  found = edges.map(edge => routes.find(boxes, edge))
-  places = marks.place(boxes, edges, found, links.map(link => network.candidates[link].support()))
+  supports = links.map(link => network.candidates[link].support())
+  var found = edges.map(edge => routes.find(boxes, edge))
+  var places = marks.place(boxes, edges, found, supports)
+  marks.make_room(boxes, edges, supports, edit found, edit places)
+
   var roads = Map<Link, Road>()
   for at, link in links {
     invariant every each: Link { roads.has(each) == links[..at].has(each) }

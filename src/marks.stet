@@ -4,6 +4,8 @@ import ./routes { Route }
 import ./stress { Edge }
 import ./svg
 
+part bypasses
+
 // A mark that's this far from every other link plainly belongs to its own.
 const ample_room = 14.0
 
@@ -16,24 +18,29 @@ pub fn radius(support: Int) -> F64 { 6.0 + 3.0 * F64("{support}".size) }
 pub fn place(boxes: [Rect], edges: [Edge], found: [Route], supports: [Size]) -> List<Point> {
   require found.size == edges.size, supports.size == edges.size
 
-  lines = found.map(route => Route { points: svg.along_bent_line(route.points) })
+  lines = found.map(route => as_drawn(route))
   grid = Grid.of(lines)
   var taken = List<Rect>()
   for own, line in lines {
-    reach = radius(supports[own])
     ends = [boxes[edges[own].0], boxes[edges[own].1]]
     center = clearest(
       choices(line, ends),
       at => grid.room(at, own),
       at => {
-        area = Rect { center: at, half: point(reach, reach) }
+        area = area_at(at, supports[own])
         not ends.any(box => box.overlaps(area)) and not taken.any(mark => mark.overlaps(area))
       },
     )
-    taken.push(Rect { center, half: point(reach, reach) })
+    taken.push(area_at(center, supports[own]))
   }
 
   taken.map(area => area.center)
+}
+
+fn as_drawn(route: Route) -> Route { Route { points: svg.along_bent_line(route.points) } }
+
+fn area_at(center: Point, support: Int) -> Rect {
+  Rect { center, half: point(radius(support), radius(support)) }
 }
 
 // Returns places all along the link's visible part. A few that are near its middle come first.
@@ -69,31 +76,45 @@ fn square_number(coordinate: F64) -> Int {
 
 fn Grid.of(lines: [Route]) -> Grid {
   var grid = Grid { pieces: Map() }
-  for link, line in lines {
-    for segment in line.segments() { grid.add(Piece { link, segment }) }
-  }
+  for link, line in lines { grid.add(link, line) }
 
   grid
 }
 
-fn Grid.add(edit self, piece: Piece) {
-  extent = Rect.around([piece.segment.from, piece.segment.to]).grown(ample_room)
-  (first, last) = (square_at(extent.low()), square_at(extent.high()))
-  half = point(square_size, square_size).scale(0.5)
-  for x in first.0..=last.0 {
-    for y in first.1..=last.1 {
-      square = Rect { center: point(F64(x), F64(y)).scale(square_size) + half, half }
-      if piece.segment.hits(square.grown(ample_room)) {
-        @pieces.get_or_insert((x, y), []).push(piece)
-      }
+fn Grid.add(edit self, link: Size, line: Route) {
+  for segment in line.segments() {
+    for square in squares_near(segment) {
+      @pieces.get_or_insert(square, []).push(Piece { link, segment })
     }
   }
 }
 
-// The distance from a point on the link `own` to the nearest other link, up to `ample_room`.
+fn Grid.remove(edit self, link: Size, line: Route) {
+  for square in line.segments().flat_map(segment => squares_near(segment)) {
+    @pieces[square].retain(piece => piece.link != link)
+  }
+}
+
+fn squares_near(segment: Segment) -> List<(Int, Int)> {
+  extent = Rect.around([segment.from, segment.to]).grown(ample_room)
+  (first, last) = (square_at(extent.low()), square_at(extent.high()))
+  half = point(square_size, square_size).scale(0.5)
+  var near = List<(Int, Int)>()
+  for x in first.0..=last.0 {
+    for y in first.1..=last.1 {
+      square = Rect { center: point(F64(x), F64(y)).scale(square_size) + half, half }
+      if segment.hits(square.grown(ample_room)) { near.push((x, y)) }
+    }
+  }
+
+  near
+}
+
+// The distance from a point to the nearest link other than `own`, up to `ample_room`.
 fn Grid.room(self, at: Point, own: Size) -> F64 {
+  nearby = @pieces.get(square_at(at)) else return ample_room
   var room = ample_room
-  for piece in @pieces[square_at(at)] {
+  for piece in nearby {
     if piece.link != own { room = min(room, piece.segment.distance(at)) }
   }
 

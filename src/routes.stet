@@ -3,6 +3,9 @@ import ./geometry { Point, Rect, Segment, point }
 import ./layout { clearance }
 import ./stress { Edge }
 
+// A detour follows a fence that's this far outside a box's clearance.
+const fence_gap = 1.0
+
 // The corners of a line, from the center of one box to the center of another.
 pub data Route { points: List<Point> }
 
@@ -29,16 +32,35 @@ pub fn Route.steps(self, spacing: F64) -> List<Point> {
 // The boxes have to be as far apart as `layout.arrange` leaves them.
 pub fn find(boxes: [Rect], edge: Edge) -> Route {
   straight = Segment { from: boxes[edge.0].center, to: boxes[edge.1].center }
+  Route { points: avoiding(straight, boxes, except: [edge.0, edge.1]) }
+}
+
+// A link's own bends keep clear of every box, and go no further out than one around a box would.
+pub fn can_bend_at(boxes: [Rect], at: Point) -> Bool {
+  not boxes.any(box => box.grown(clearance + fence_gap).holds(at))
+    and Rect.around_all(boxes).grown(clearance + fence_gap).holds(at)
+}
+
+pub fn by_way_of(boxes: [Rect], edge: Edge, bend: Point) -> Route {
+  require can_bend_at(boxes, bend)
+
+  out = avoiding(Segment { from: boxes[edge.0].center, to: bend }, boxes, except: [edge.0])
+  back = avoiding(Segment { from: bend, to: boxes[edge.1].center }, boxes, except: [edge.1])
+  Route { points: out + back[1..] }
+}
+
+fn avoiding(straight: Segment, boxes: [Rect], except: [Size]) -> List<Point> {
   var obstacles = List<Rect>()
   for at, box in boxes {
-    if at != edge.0 and at != edge.1 { obstacles.push(box.grown(clearance)) }
+    if not except.has(at) { obstacles.push(box.grown(clearance)) }
   }
 
   // These fences don't touch each other, so following one never leads into another.
-  fences = obstacles.map(obstacle => obstacle.grown(1.0)).filter(fence => straight.hits(fence))
+  fences =
+    obstacles.map(obstacle => obstacle.grown(fence_gap)).filter(fence => straight.hits(fence))
   detours =
     fences.sorted_by(fence => passage(straight, fence).0).flat_map(fence => detour(straight, fence))
-  Route { points: pulled_tight([straight.from] + detours + [straight.to], obstacles) }
+  pulled_tight([straight.from] + detours + [straight.to], obstacles)
 }
 
 // Returns how far along the line, from 0 to 1, it enters and leaves a rectangle that it hits.

@@ -16,8 +16,7 @@ test "a link passes a box on the nearer side" {
 }
 
 // Walks along the route in small steps, and measures the space to every other box.
-fn expect_clear(boxes: [Rect], edge: Edge) {
-  route = find(boxes, edge)
+fn expect_clear(boxes: [Rect], edge: Edge, route: Route) {
   expect route.points.first() == boxes[edge.0].center
     and route.points.last() == boxes[edge.1].center
   for segment in route.segments() {
@@ -34,7 +33,7 @@ fn expect_clear(boxes: [Rect], edge: Edge) {
 test "links keep clear of the boxes in a tight grid, where they meet corners exactly" {
   boxes = boxes_at(List.filled_by(16, i => point(F64(i % 4) * 124.0, F64(i / 4) * 90.0)))
   for a in 0..16 {
-    for b in 0..a { expect_clear(boxes, (a, b)) }
+    for b in 0..a { expect_clear(boxes, (a, b), find(boxes, (a, b))) }
   }
 }
 
@@ -43,6 +42,20 @@ test "links keep clear of the boxes in any layout" (seed: u64) {
   sizes = List.filled_by(7, _ => point(F64(rng.between(26, 300)), F64(rng.between(26, 90))))
   boxes = layout.arrange(sizes, List.filled_by(6, i => (Size(rng.below(i + 1)), Size(i + 1))))
   for a in 0..7 {
-    for b in 0..a { expect_clear(boxes, (a, b)) }
+    for b in 0..a { expect_clear(boxes, (a, b), find(boxes, (a, b))) }
+  }
+}
+
+test "a link that's led by way of a bend keeps clear of the boxes too" (seed: u64) {
+  var rng = random.new(seed)
+  boxes = boxes_at(List.filled_by(16, i => point(F64(i % 4) * 140.0, F64(i / 4) * 106.0)))
+  for _ in 0..20 {
+    // Whole numbers often put the bend right on a fence.
+    bend = point(F64(rng.between(-70, 490)), F64(rng.between(-50, 370)))
+    if not can_bend_at(boxes, bend) { continue }
+    edge: Edge = (Size(rng.below(8)), Size(8 + rng.below(8)))
+    route = by_way_of(boxes, edge, bend)
+    expect route.points.has(bend)
+    expect_clear(boxes, edge, route)
   }
 }
