@@ -8,7 +8,8 @@ import sys
 
 import rules
 
-SEEDS = range(*map(int, sys.argv[1:])) if sys.argv[1:] else range(100)
+# The last two leave a word's name and a link's mark hardly any room.
+SEEDS = range(*map(int, sys.argv[1:])) if sys.argv[1:] else [*range(100), 1589, 3368]
 
 
 def make_languages(seed):
