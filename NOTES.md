@@ -36,8 +36,8 @@
   where the word's links run around a meaning that it doesn't cover.
 - A link's diamond or number goes near its middle if no other link is close there, and otherwise
   where the link has the most room. If it has none, the link is bent out to a clear place nearby.
-- A name on an outline that has no free place may cover another name, rather than a meaning. Diamonds
-  are drawn over it.
+- A name on an outline that has no free place may cover another name, or as a last resort lie partly
+  under a meaning. Diamonds are drawn over it.
 - A name on an outline is cut at 24 characters. The list below the map has it in full.
 - A panel's file is named after its language in lower case, with hyphens for spaces and punctuation.
   If that name is taken, it gets `-2`, `-3` and so on.

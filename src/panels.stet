@@ -39,7 +39,7 @@ pub proof fn map_shows_through(whole: Html, piece: Html, atlas: Atlas) {
 pub fn overview(atlas: Atlas) -> Picture {
   claim shows_map(result.body, atlas)
 
-  map = common_map(atlas, _ => true)
+  map = common_map(atlas, _ => true, word_tags: [])
   supports = atlas.roads.map((link, road) => {
     evidence = atlas.network.candidates[link]
     if evidence.only_language() is none {
@@ -72,11 +72,12 @@ pub fn for_language(atlas: Atlas, language: Language) -> Picture {
   words = atlas.lexicon.words.filter(word => word.language == language)
   covered = Set.of(words.flat_map(word => word.meanings))
   coverage = "{covered.size} of {atlas.boxes.size.with_noun("meaning", "meanings")}"
-  map = common_map(atlas, meaning => covered.has(meaning))
 
   all = regions.of(words)
   traced = all.map(region => outlines.around(atlas, region.meanings, region.padding))
   placed = tags.place(atlas, all.map(region => region.name()), traced)
+  word_tags = List.filled_by(all.size, at => word_tag(placed[at], all[at].color))
+  map = common_map(atlas, meaning => covered.has(meaning), word_tags)
   glossary = legend.draw(atlas, all, atlas.frame.high().y)
   top = glossary.bottom + 16.0
   body = svg.stack([
@@ -84,7 +85,6 @@ pub fn for_language(atlas: Atlas, language: Language) -> Picture {
     // The largest go first, so that they lie under the ones that they contain.
     svg.stack(List.filled_by(all.size, at => word_outline(all[at], traced[at])).reversed()),
     map,
-    svg.stack(List.filled_by(all.size, at => word_tag(placed[at], all[at].color))),
     // The diamonds go on top, since a tag may find no place that's clear of them.
     diamonds(atlas, language),
     glossary.body,
@@ -95,13 +95,13 @@ pub fn for_language(atlas: Atlas, language: Language) -> Picture {
   Picture { title, size: point(atlas.width(), top + 20.0 + page_margin), body }
 }
 
-// The links, and over them the meanings.
-fn common_map(atlas: Atlas, is_covered: fn(Meaning) -> Bool) -> Html {
+// The meanings go on top, so that not even a tag with no clear place can hide one.
+fn common_map(atlas: Atlas, is_covered: fn(Meaning) -> Bool, word_tags: [Html]) -> Html {
   claim shows_map(result, atlas)
 
   links = atlas.roads.keys().map(link => link_line(atlas, link))
   meanings = List.filled_by(atlas.boxes.size, at => meaning_box(atlas, at, is_covered(at)))
-  svg.stack(links + meanings)
+  svg.stack(links + word_tags + meanings)
 }
 
 fn diamonds(atlas: Atlas, language: Language) -> Html {

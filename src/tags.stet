@@ -17,7 +17,7 @@ const bite = 2.5
 const max_columns = 24
 
 // What it costs to cover each kind of thing. A tag at the top of its outline is otherwise free.
-// A hidden word can be found in the legend, but a hidden meaning can't be found at all.
+// A tag that meets a meaning goes under it and can't be read, so that's the last resort.
 const meaning_cost = 1_000_000.0
 const text_cost = 1000.0
 const link_cost = 30.0

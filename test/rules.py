@@ -127,11 +127,11 @@ def check_nothing_is_in_the_way(panel):
 
 
 def check_meanings_are_named(panel):
-    """The first cover is the page's background, and each meaning's own box is another."""
     for group in panel.of_class("meaning"):
         box, lines = panel.boxes[title(group)], group.findall(SVG + "text")
         assert panel.page.holds(box), title(group)
-        assert sum(area.overlaps(box) for area, _ in panel.covers[1:]) == 1, f"rule 6: {title(group)} is covered"
+        own_layer = panel.elements.index(group)
+        assert not any(layer > own_layer and area.overlaps(box) for area, layer in panel.covers), f"rule 6: {title(group)} is covered"
         assert " ".join(line.text for line in lines) == title(group)
         assert is_inked(group.get("fill")) and all(line.get("stroke") == "none" for line in lines), title(group)
         for line in lines:
@@ -198,6 +198,11 @@ def check_outlines_are_named(panel):
         assert text.text == (name if len(name) <= 24 else name[:23] + "…"), f"{name} in {panel.title}"
         assert is_inked(path.get("stroke")) and rect.get("fill") == path.get("stroke"), name
         assert area_of(rect).is_hit_by(trace(path.get("d"))[0]), f"{name} isn't on its outline in {panel.title}"
+
+        # A box may clip a tag that has no clear place, but not the middle of its letters.
+        area = area_of(rect)
+        middle = [(x, area.center()[1]) for x in (area.left, area.right)]
+        assert not any(box.is_hit_by(middle) for box in panel.boxes.values()), f"a box hides {name} in {panel.title}"
 
 
 def check_sheet(sheet, panels):
