@@ -1,3 +1,4 @@
+import tasks
 import ./samples
 
 fn expect_exact(atlas: Atlas, meanings: [Meaning], outline: Outline) {
@@ -40,4 +41,11 @@ test "outlines are exact in a tangle where everything is linked to everything" {
     meanings = List.filled_by(9, i => Size(i)).filter(i => (bits >> i) & 1 == 1)
     expect_exact(atlas, meanings, around(atlas, meanings, max_padding))
   }
+}
+
+test "a very long name is outlined without a long wait" {
+  atlas = samples.atlas_for("language,word,meanings\nA,x,{"b".repeat(100_000)}")
+  outline =
+    tasks.isolated(limits: tasks.Limits { cpu: :total(5s) }, () => around(atlas, [0], min_padding))
+  expect_exact(atlas, [0], outline)
 }
