@@ -1,0 +1,27 @@
+#!/usr/bin/env python3
+"""Makes each part of a list huge in turn. None should take more than a few seconds."""
+import os
+import subprocess
+import tempfile
+
+SECONDS = 30
+
+LISTS = {
+    "a long meaning": ["A,x,a;" + "b" * 200_000],
+    "a tall meaning": ["A,x,a;" + "b " * 100_000],
+    "a long word": ["A," + "x" * 200_000 + ",a;b"],
+    "a long language": ["A" * 200_000 + ",x,a;b"],
+    "many languages": [f"L{i},x,a;b" for i in range(2_000)],
+    "many synonyms": [f"A,x{i},a;b" for i in range(50_000)],
+    "many repeated rows": ["A,x,a;b"] * 200_000,
+}
+
+for name, rows in LISTS.items():
+    with tempfile.TemporaryDirectory(dir=".") as folder:
+        command = [os.environ["PROGRAM"], "-", "--out", folder, "--sheet", f"{folder}/sheet.svg"]
+        text = "\n".join(["language,word,meanings", *rows])
+        try:
+            run = subprocess.run(command, input=text, encoding="utf-8", stdout=subprocess.PIPE, check=True, timeout=SECONDS)
+        except subprocess.SubprocessError as error:
+            raise AssertionError(f"with {name}") from error
+        assert "2 meanings, 1 link\n" in run.stdout, name
