@@ -7,6 +7,9 @@ const grid = 3.0
 // A traced edge may stray this far, so that it takes fewer points.
 const tolerance = 0.12
 
+// Each point is compared with all that were skipped before it, so a long straight edge keeps some.
+const max_skipped = 200
+
 // A closed line. Its last point joins its first.
 pub data Ring { points: List<Point> }
 
@@ -72,7 +75,8 @@ fn thinned(points: [Point]) -> List<Point> {
   var kept: List<Point> = [points[0]], anchor = 0
   for at in 2..points.size {
     shortcut = Segment { from: points[anchor], to: points[at] }
-    if points[anchor + 1..at].any(skipped => shortcut.distance(skipped) > tolerance) {
+    skipped = points[anchor + 1..at]
+    if skipped.size > max_skipped or skipped.any(each => shortcut.distance(each) > tolerance) {
       anchor = at - 1
       kept.push(points[anchor])
     }
