@@ -10,7 +10,7 @@ import subprocess
 import tempfile
 import xml.etree.ElementTree as ET
 
-from drawing import SVG, Box, Panel, area_of, distance, fills, is_inked, page_of, title, trace
+from drawing import SVG, Box, Panel, area_of, distance, fills, is_inked, numbers, page_of, title, trace
 
 # Positions are written to a tenth of a pixel.
 ROUNDING = 0.2
@@ -49,6 +49,8 @@ def check(languages):
         check_meanings_are_named(panel)
         check_outlines(panel, words)
         check_outlines_are_named(panel)
+        check_legend(panel, words)
+        check_faint_meanings(panel, overview, words)
         assert [mark.area for mark in panel.diamonds] == [mark.area for mark in overview.diamonds], language
         check_marks(panel, language)
 
@@ -203,6 +205,30 @@ def check_outlines_are_named(panel):
         area = area_of(rect)
         middle = [(x, area.center()[1]) for x in (area.left, area.right)]
         assert not any(box.is_hit_by(middle) for box in panel.boxes.values()), f"a box hides {name} in {panel.title}"
+
+
+def check_legend(panel, words):
+    """Each outline has an entry in its color: its name in bold, and under that its meanings."""
+    [legend] = panel.of_class("legend")
+    runs = [list(lines) for _, lines in itertools.groupby(legend, lambda line: line.get("font-weight"))]
+    listed = [
+        (" ".join(line.text for line in name), name[0].get("fill"), sorted(" ".join(line.text for line in gloss).split("; ")))
+        for name, gloss in zip(runs[::2], runs[1::2], strict=True)
+    ]
+    outlined = [(title(path), path.get("stroke"), sorted(words[title(path).split(", ")[0]])) for path in panel.of_class("word")]
+    assert sorted(listed) == sorted(outlined), f"the legend of {panel.title}"
+
+    places = sorted(numbers(line, "x y") for line in legend)
+    map_bottom = max(box.bottom for box in panel.boxes.values())
+    assert all(0 < x < panel.page.right and map_bottom < y < panel.page.bottom for x, y in places), panel.title
+    for (x, y), (next_x, next_y) in zip(places, places[1:]):
+        assert next_x - x >= 100 or next_y - y >= float(legend.get("font-size")), f"lines overlap in {panel.title}"
+
+
+def check_faint_meanings(panel, overview, words):
+    covered = set().union(*words.values())
+    for group, common in zip(panel.of_class("meaning"), overview.of_class("meaning"), strict=True):
+        assert (group.get("fill") == common.get("fill")) == (title(group) in covered), f"{title(group)} in {panel.title}"
 
 
 def check_sheet(sheet, panels):
