@@ -9,6 +9,8 @@ const max_stem_bytes = 100
 
 // Returns a different name for each language, even where a file system ignores case.
 pub fn for_languages(languages: [Text]) -> List<Text> {
+  claim result.size == languages.size
+
   var taken = Set<Text>.of([overview_stem]), names = List<Text>()
   for language in languages {
     wanted = stem(language)

@@ -61,6 +61,12 @@ fn parse_list(list: [u8]) -> Lexicon {
 fn save(path: Path, picture: Picture) { io.save(path, picture.file(), durable: false) }
 
 fn save_panels(folder: Path, atlas: Atlas) {
+  claim if succeeds {
+    every language in 0..atlas.lexicon.languages.size {
+      any save(_, picture) returned _ { identical(picture, panels.for_language(atlas, language)) }
+    }
+  }
+
   save("{folder}/{file_names.overview}", panels.overview(atlas))
   for language, name in file_names.for_languages(atlas.lexicon.languages) {
     save("{folder}/{name}", panels.for_language(atlas, language))

@@ -8,7 +8,12 @@ pub data Link { low: Meaning, high: Meaning }
 
 pub Link is Ordered
 
-pub fn Link.between(a: Meaning, b: Meaning) -> Link { Link { low: min(a, b), high: max(a, b) } }
+pub fn Link.between(a: Meaning, b: Meaning) -> Link {
+  claim result.low <= result.high
+  claim (result.low, result.high) == (a, b) or (result.low, result.high) == (b, a)
+
+  Link { low: min(a, b), high: max(a, b) }
+}
 
 // Every step of the path follows a link, and it never leaves the word's meanings.
 pub spec fn is_path(links: Set<Link>, word: [Meaning], path: [Meaning]) -> Bool {
