@@ -7,7 +7,21 @@
   without the link. The other reading counts just the languages that need the link.
 - **Is a word that's listed twice one word or two homonyms?** Here it's one word with the meanings
   of both rows, so that a list may have a row for each meaning. Homonyms need different spellings,
-  such as `bank 1` and `bank 2`.
+  such as `bank 1` and `bank 2`. A placeholder for missing words, such as `?`, is a word like any
+  other, and so links all of its meanings. The alternative is to skip such rows.
+- **Are meanings that differ only in case the same?** Here they are, so a stray capital can't split
+  a meaning. But `March` and `march` silently become one, and so do `Maße` and `Masse`. The
+  alternative is to keep them apart, or to refuse a list that has both.
+- **Should `--out` remove an earlier run's panels?** Here it removes nothing. So the panel of a
+  language that was dropped or renamed stays in the folder, with its meanings in the old places.
+  The alternative is to remove the SVG files that it didn't write, which might be the user's own.
+- **Is a `"` in a TSV file a quote?** Here it is, as in CSV. So a word that begins with one, as for
+  stress in X-SAMPA, has to be quoted. If it isn't, the list is usually refused, but if a later
+  row's word ends with one, the rows between are read as one word. The alternative is to read TSV
+  without quotes, which would misread what Excel writes.
+- **What should happen when a map has no room for its marks?** With 30 meanings that are all linked
+  there's still room, but with 45 about a tenth of the marks lie on two links, against rule 3. Here
+  it's drawn anyway, and the table is right. The alternative is a larger page, or a warning.
 
 ## Rules that must always hold
 
@@ -15,11 +29,13 @@
    that the word doesn't cover.
 2. No link is spare: without any one of them, rule 1 would break for some word.
 3. A language counts once toward a link's support, however many of its words cover both ends, and a
-   link is marked exactly when one language supports it. The mark is on that link, and I can see it.
+   link is marked exactly when one language supports it. The mark is on that link alone, and I can
+   see it.
 4. A meaning is in the same place in every panel.
 5. A word's outline holds all of its meanings and no others.
 6. Nothing hides a meaning, and no link runs through a meaning that isn't one of its ends.
 7. The order of my rows doesn't change the map.
+8. No picture replaces my list of words, or another picture of the same run.
 
 ## Other rules
 
@@ -28,8 +44,7 @@
   to the first meanings in the alphabet.
 - Links are tried for removal in the opposite order: least support first.
 - Languages and meanings that differ only in case are the same, and are shown in the spelling that
-  sorts first. That includes `ß` and `ss`. Words that differ in case are different, since some
-  transcriptions depend on it.
+  sorts first. Words that differ in case are different, since some transcriptions depend on it.
 - Invisible characters, such as direction marks, soft hyphens and zero-width spaces, are dropped.
   The joiners and selectors that shape letters are kept, unless the rest of the name is ASCII.
 - Words of one language that cover the very same meanings share one outline. An outline has a hole
@@ -41,10 +56,9 @@
 - A name on an outline is cut at 24 characters. The list below the map has it in full.
 - A panel's file is named after its language in lower case, with hyphens for spaces and punctuation.
   If that name is taken, it gets `-2`, `-3` and so on.
-- `--out` makes its folder and replaces the files that it writes, but removes none. So the panel of
-  a language that was dropped from the list stays there, with the old layout.
-- `--out` and `--sheet` refuse to replace a file that holds the very list that was read, even if it
-  came from standard input. `--sheet` also refuses the place of a panel that `--out` saves. Then
-  nothing is saved.
+- `--out` makes its folder, and replaces the files that it writes.
+- If a picture would break rule 8, the run is refused and no file is saved. Any file with the very
+  bytes that were read counts as the list, so that holds for standard input too, unless another
+  program changed the list on its way there.
 - A row that lacks its language, word or meanings is an error, unless the whole row is blank. So is a list
   with no words.

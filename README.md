@@ -47,7 +47,8 @@ The exit code is 1 for a mistake in the list, 2 for a wrong option or a file tha
   which language it is.
 
 The map reads best with up to a few dozen meanings. Links for 200,000 words take about a second to
-infer, but a tangled map of 1,000 meanings takes a second or more for each panel.
+infer, but a tangled map of 1,000 meanings takes a second or more for each panel. Very
+wide words are slow too: one with 800 meanings takes 2 seconds, and one with 1,600 takes 20.
 
 ## What's proved and what's tested
 
@@ -63,14 +64,15 @@ Proved for any list, from its rows as they were read:
     set, so each counts once.
 - A run makes one layout. Every panel has each meaning's box and name, and each link, as the very
   same SVG text, apart from the meanings' colors. So meanings keep their positions.
+- With `--out`, a run that succeeds has saved a panel for every language.
 - The sheet has the whole drawing of the network's panel, and of every language's.
 
 Where the proofs stop:
 
 - They cover runs that finish. They don't say that the network is the smallest possible, and a
   greedy search doesn't always find that one.
-- They start after the CSV is split into cells and their spacing and accents are tidied. Which names
-  differ only in case is left to the library's `unicode.name_key`.
+- They start after the CSV is split into cells, and their spacing, accents and invisible characters
+  are tidied. Which names differ only in case is left to the library's `unicode.name_key`.
 - They say that a panel contains that SVG text, just before it's written to a file. They don't say
   that the text draws the right shape, or that nothing else in the panel moves, repeats or covers it.
 - Nothing is proved about distances on the page.
@@ -80,11 +82,13 @@ Only tested:
 - Reading the cells.
 - That the links are chosen in the greedy order, which is compared with a slow model.
 - That the table and the pictures show the right support, dashes, widths and marks.
-- That boxes don't overlap, and that links go around them.
-- That each diamond and number is on its own link and on no other, and that nothing hides it. A
-  map as dense as 45 meanings that are all linked has no room for that, and some marks lie on two links.
-- That a panel outlines its own language's words, and that an outline holds just its word's meanings.
+- That nothing covers a meaning, and that links go around the boxes.
+- That each diamond and number is on its own link and on no other, and that nothing hides it. A very
+  dense map has no room for that (see NOTES.md).
+- That a panel outlines and lists its own language's words, and that an outline holds just its word's
+  meanings.
 - That each panel is saved under its language's name, and has a place of its own on the sheet.
+- That no picture replaces the list or another picture. Each run checks that before it saves any.
 
 test/rules.py checks the table and the pictures by reading the saved SVG files, for one large list
-and for 200 tangled or crowded ones. No rule relies on a check at run time.
+and for 300 tangled or crowded ones. No proved rule relies on a check at run time.
