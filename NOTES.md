@@ -2,19 +2,11 @@
 
 ## Open questions about the spec
 
-- **When does a language support a link?** The spec only says that each language counts once. Here
-  it supports a link if one of its words covers both ends, even if that word would stay connected
-  without the link. The other reading counts just the languages that need the link.
-- **Is a word that's listed twice one word or two homonyms?** Here it's one word with the meanings
-  of both rows, so that a list may have a row for each meaning. Homonyms need different spellings,
-  such as `bank 1` and `bank 2`. A placeholder for missing words, such as `?`, is a word like any
-  other, and so links all of its meanings. The alternative is to skip such rows.
+- **Should a placeholder such as `?` be skipped?** Here it's a word like any other, and so links all
+  of its meanings.
 - **Are meanings that differ only in case the same?** Here they are, so a stray capital can't split
   a meaning. But `March` and `march` silently become one, and so do `Maße` and `Masse`. The
   alternative is to keep them apart, or to refuse a list that has both.
-- **Should `--out` remove an earlier run's panels?** Here it removes nothing. So the panel of a
-  language that was dropped or renamed stays in the folder, with its meanings in the old places.
-  The alternative is to remove the SVG files that it didn't write, which might be the user's own.
 - **Is a `"` in a TSV file a quote?** Here it is, as in CSV. So a word that begins with one, as for
   stress in X-SAMPA, has to be quoted. If it isn't, the list is usually refused, but if a later
   row's word ends with one, the rows between are read as one word. The alternative is to read TSV
@@ -28,17 +20,20 @@
 1. I can get from any meaning of a word to any other along links, without passing through a meaning
    that the word doesn't cover.
 2. No link is spare: without any one of them, rule 1 would break for some word.
-3. A language counts once toward a link's support, however many of its words cover both ends, and a
-   link is marked exactly when one language supports it. The mark is on that link alone, and I can
-   see it.
+3. A language supports a link if one of its words covers both ends, and counts once however many
+   do. A link is marked exactly when one language supports it. The mark is on that link alone, and I
+   can see it.
 4. A meaning is in the same place in every panel.
 5. A word's outline holds all of its meanings and no others.
 6. Nothing hides a meaning, and no link runs through a meaning that isn't one of its ends.
 7. The order of my rows doesn't change the map.
-8. No picture replaces my list of words, or another picture of the same run.
+8. No picture replaces my list of words, or another picture of the same run, and `--out` never
+   removes a file.
 
 ## Other rules
 
+- A word that's listed twice in a language is one word, with the meanings of both rows. Homonyms
+  need different spellings, such as `bank 1` and `bank 2`.
 - The link that's added next is the one that joins two patches in the most words. A tie goes to the
   link with more support, then to the one with fewer words that cover just one of its ends, and then
   to the first meanings in the alphabet.

@@ -33,6 +33,9 @@ The lists in examples/ are simplified illustrations, not data to cite.
     Danish,træ,tree; wood
     German,Holz,wood; firewood
 
+`--out` never removes a file. If you drop or rename a language, its old panel stays in the folder,
+with the meanings in their old places.
+
 The exit code is 1 for a mistake in the list, 2 for a wrong option or a file that can't be read, and
 3 if something can't be written.
 

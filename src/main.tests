@@ -55,6 +55,15 @@ test "the pictures are saved in a folder, which is made if it's missing" with sc
   })
 }
 
+test "the panel of a language that was dropped stays as it was" with scenarios {
+  with_tool(() => {
+    expect run_command("trees.csv --out maps").exit_code == 0
+    before = read_file("maps/danish.svg") else panic("the panel wasn't saved")
+    expect run_command("- --out maps", input: "language,word,meanings\nA,x,a;b").exit_code == 0
+    expect read_file("maps/danish.svg") == before
+  })
+}
+
 test "a folder that can't be made is reported" with scenarios {
   with_tool(() => {
     write_file("taken", "")
