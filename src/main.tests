@@ -3,6 +3,8 @@ import server/scenarios { CommandResult, read_file, run_command, write_file }
 
 const trees: Str = embed "../examples/trees.csv"
 
+const header = "language,word,meanings\n"
+
 const tree_links = """
   8 languages, 37 words, 7 meanings, 6 links
 
@@ -23,6 +25,10 @@ fn with_tool(scene: fn()) {
 fn refusal(exit_code: u8, message: Str) -> CommandResult {
   CommandResult { exit_code, stderr: "meanings: {message}\n" }
 }
+
+fn warning(message: Str) -> Text { "meanings: warning: {message}\n" }
+
+fn skip_warning(rows: Str) -> Text { warning("skipped {rows} with \"?\" or a dash for a word") }
 
 test "the list comes from a file or from standard input" with scenarios {
   with_tool(() => {
@@ -59,7 +65,7 @@ test "the panel of a language that was dropped stays as it was" with scenarios {
   with_tool(() => {
     expect run_command("trees.csv --out maps").exit_code == 0
     before = read_file("maps/danish.svg") else panic("the panel wasn't saved")
-    expect run_command("- --out maps", input: "language,word,meanings\nA,x,a;b").exit_code == 0
+    expect run_command("- --out maps", input: "{header}A,x,a;b").exit_code == 0
     expect read_file("maps/danish.svg") == before
   })
 }
@@ -133,5 +139,65 @@ test "the order of the rows changes nothing that's printed or drawn" with scenar
     write_file("reversed.csv", "{rows[0]}\n{rows[1..].reversed().join("\n")}")
     expect run_command("reversed.csv --sheet a.svg") == run_command("trees.csv --sheet b.svg")
     expect read_file("a.svg") is some(file) and read_file("b.svg") == file
+  })
+}
+
+test "a missing word makes no link" with scenarios {
+  with_tool(() => {
+    rows = """
+      A,?,tree
+      A,?,moon
+      A,træ,tree; wood
+      B,Holz,wood; firewood
+      B,—,tree; firewood
+      C,--,tree; wood
+      C, ?? ,
+      """
+    stdout = """
+      2 languages, 2 words, 3 meanings, 2 links
+
+      support  meaning   meaning
+            1  firewood  wood     only B
+            1  tree      wood     only A
+
+      """
+    expect run_command("-", input: header + rows)
+      == CommandResult { stdout, stderr: skip_warning("5 rows") }
+  })
+}
+
+test "a zero, or a word with a dash or a question mark in it, is still a word" with scenarios {
+  with_tool(() => {
+    stdout = """
+      4 languages, 4 words, 3 meanings, 2 links
+
+      support  meaning  meaning
+            2  a        b
+            2  b        c
+
+      """
+    expect run_command("-", input: "{header}A,Ø,a; b\nB,0,a; b\nC,-to,b; c\nD,?a,b; c\nD,–,a; c\n")
+      == CommandResult { stdout, stderr: skip_warning("1 row") }
+  })
+}
+
+test "a list whose words are all missing is refused" with scenarios {
+  with_tool(() => {
+    expect run_command("-", input: "{header}A,?,tree; moon\nB,-,tree\n")
+      == refusal(1, "there are no words")
+  })
+}
+
+test "a row with no word doesn't decide how a name is spelled" with scenarios {
+  with_tool(() => {
+    stdout = """
+      1 language, 1 word, 2 meanings, 1 link
+
+      support  meaning  meaning
+            1  tree     wood     only b
+
+      """
+    expect run_command("-", input: "{header}A,?,TREE; Moon\na,-,tree\nb,x,tree; wood\nB,?,wood\n")
+      == CommandResult { stdout, stderr: skip_warning("3 rows") }
   })
 }
