@@ -1,5 +1,7 @@
 // These tests run the real main on a simulated machine.
+import random
 import server/scenarios { CommandResult, read_file, run_command, write_file }
+import ./samples
 
 const trees: Str = embed "../examples/trees.csv"
 
@@ -199,5 +201,32 @@ test "a row with no word doesn't decide how a name is spelled" with scenarios {
       """
     expect run_command("-", input: "{header}A,?,TREE; Moon\na,-,tree\nb,x,tree; wood\nB,?,wood\n")
       == CommandResult { stdout, stderr: skip_warning("3 rows") }
+  })
+}
+
+// Its language and meanings may be blank, new, or those of other rows in another spelling.
+fn row_with_no_word(edit rng: random.Rng) -> Text {
+  language = ["", "language 0", "LANGUAGE 1", "new"][rng.below(4)]
+  dashes = List.filled_by(rng.between(1, 3), _ => ["?", "-", "–", "—"][rng.below(4)])
+  unseen = ["", " ", "\u{a0}", "\u{200e}", "\u{200d}", " \u{fe0f}"][rng.below(6)]
+  meanings = ["", ";", "tree; wood", "TREE; moon", "log; ash; forest"][rng.below(5)]
+  "{language},{dashes.join("")}{unseen},{meanings}"
+}
+
+test "rows with no word are counted, and change no table or picture" (seed: u64) with scenarios {
+  var rng = random.new(seed)
+  list = samples.random_list(seed)
+  var lines = list.lines().map(line => "{line}")
+  count = rng.between(1, 6)
+  for _ in 0..count {
+    lines.insert(rng.between(1, lines.size), row_with_no_word(edit rng))
+  }
+
+  with_tool(() => {
+    plain = run_command("- --sheet a.svg", input: list)
+    expect plain.exit_code == 0 and plain.stderr == ""
+    expect run_command("- --sheet b.svg", input: lines.join("\n"))
+      == CommandResult { stdout: plain.stdout, stderr: skip_warning(count.with_noun("row")) }
+    expect read_file("a.svg") is some(file) and read_file("b.svg") == file
   })
 }
