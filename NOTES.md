@@ -2,8 +2,6 @@
 
 ## Open questions about the spec
 
-- **Should a placeholder such as `?` be skipped?** Here it's a word like any other, and so links all
-  of its meanings.
 - **Are meanings that differ only in case the same?** Here they are, so a stray capital can't split
   a meaning. But `March` and `march` silently become one, and so do `Maße` and `Masse`. The
   alternative is to keep them apart, or to refuse a list that has both.
@@ -29,6 +27,9 @@
 7. The order of my rows doesn't change the map.
 8. No picture replaces my list of words, or another picture of the same run, and `--out` never
    removes a file.
+9. Adding rows with no word to a list that has words never changes its table or any picture.
+10. Only a run that succeeds gives warnings. Each is one line on standard error, and changes neither
+    the exit code nor standard output. Their text and order don't depend on the order of my rows.
 
 ## Other rules
 
@@ -55,5 +56,7 @@
 - If a picture would break rule 8, the run is refused and no file is saved. Any file with the very
   bytes that were read counts as the list, so that holds for standard input too, unless another
   program changed the list on its way there.
-- A row that lacks its language, word or meanings is an error, unless the whole row is blank. So is a list
-  with no words.
+- A row that lacks its language, word or meanings is an error, unless the whole row is blank or says
+  that there's no word. So is a list with no words, once such rows are skipped.
+- Spaces around a `?` or a dash, and invisible characters, don't make it a word, but `? ?` is one. A
+  row with no word still needs as many cells as the header, or it isn't clear which is the word.

@@ -33,11 +33,15 @@ The lists in examples/ are simplified illustrations, not data to cite.
     Danish,træ,tree; wood
     German,Holz,wood; firewood
 
+Where no word is known, write `?` or a dash. A row whose word is made only of `?`, `-`, `–` and `—`
+is skipped, even if its language or meanings are blank, and one warning counts such rows. `Ø`, `0`,
+`-to` and `?a` are words, and a blank word is a mistake.
+
 `--out` never removes a file. If you drop or rename a language, its old panel stays in the folder,
 with the meanings in their old places.
 
 The exit code is 1 for a mistake in the list, 2 for a wrong option or a file that can't be read, and
-3 if something can't be written.
+3 if something can't be written. Warnings go to standard error, and only if the run succeeds.
 
 ## Reading a panel
 

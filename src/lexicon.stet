@@ -13,6 +13,9 @@ pub data Word { language: Language, form: Text, meanings: List<Meaning> }
 // Every list here is sorted and has no repeats, so the order of the input's rows has no effect.
 pub data Lexicon { languages: List<Text>, meanings: List<Text>, words: List<Word> }
 
+// `skipped_count` is the number of rows that say that no word is known.
+pub data Reading { lexicon: Lexicon, skipped_count: Int }
+
 pub type Problem = missing_column(Text) | blank_cell(line: Int, column: Text) | no_words
 
 pub fn Problem.message(self) -> Text {
@@ -92,15 +95,15 @@ pub proof fn row_order_is_ignored(a: [Row], b: [Row]) {
 }
 
 // Reads a table that has the columns language, word and meanings.
-pub fn parse(text: Str) -> Lexicon {
-  claim if succeeds { is_lexicon_of(result, read_rows(text)) }
-  claim if succeeds { result == Lexicon.of(read_rows(text)) }
-  claim if read_rows(text) returns rows { fails == rows.is_empty() }
+pub fn parse(text: Str) -> Reading {
+  claim if succeeds { is_lexicon_of(result.lexicon, read_rows(text).kept) }
+  claim if succeeds { result.lexicon == Lexicon.of(read_rows(text).kept) }
+  claim if read_rows(text) returns rows { fails == rows.kept.is_empty() }
 
   rows = read_rows(text)
-  if rows.is_empty() { fail Problem.no_words }
+  if rows.kept.is_empty() { fail Problem.no_words }
 
-  Lexicon.of(rows)
+  Reading { lexicon: Lexicon.of(rows.kept), skipped_count: rows.skipped_count }
 }
 
 fn Lexicon.of(rows: [Row]) -> Lexicon {
@@ -164,7 +167,9 @@ fn meanings_by_word(entries: [Word]) -> Covered {
 
 const columns: List<Text> = ["language", "word", "meanings"]
 
-fn read_rows(text: Str) -> List<Row> {
+data Rows { kept: List<Row> = [], skipped_count: Int = 0 }
+
+fn read_rows(text: Str) -> Rows {
   var reader = csv.reader(text, separator(text))
   header = read_header(edit reader)
   for column in columns {
@@ -175,10 +180,15 @@ fn read_rows(text: Str) -> List<Row> {
     }
   }
 
-  var rows = List<Row>()
+  var rows = Rows {}
   while next_filled_row(edit reader) {
     if reader.row.size != header.size {
       fail csv.ParseError { line: reader.line, kind: :wrong_cell_count }
+    }
+
+    if means_no_word(cell_under(reader, header, "word")) {
+      rows.skipped_count += 1
+      continue
     }
 
     language = required_cell(reader, header, "language")
@@ -186,7 +196,7 @@ fn read_rows(text: Str) -> List<Row> {
     names = required_cell(reader, header, "meanings").split(';').map(name => tidy(name))
     meanings = names.filter(name => not name.is_empty())
     if meanings.is_empty() { fail Problem.blank_cell(reader.line, "meanings") }
-    rows.push(Row { language, form, meanings })
+    rows.kept.push(Row { language, form, meanings })
   }
 
   rows
@@ -221,11 +231,21 @@ fn column_name(heading: Str) -> Text {
   if name == "meaning" { "meanings" } else { name }
 }
 
+fn cell_under(reader: csv.Reader, header: [Text], column: Str) -> Str {
+  reader.row[header.find(column) else panic("the header was checked for this column")]
+}
+
 fn required_cell(reader: csv.Reader, header: [Text], column: Str) -> Text {
-  at = header.find(column) else panic("the header was checked for this column")
-  cell = tidy(reader.row[at])
+  cell = tidy(cell_under(reader, header, column))
   if cell.is_empty() { fail Problem.blank_cell(reader.line, column) }
   cell
+}
+
+// Unlike `tidy`, this drops every invisible character, since a dash has no letters to shape.
+fn means_no_word(cell: Str) -> Bool {
+  seen = unicode.trim_where(cell, c => c.is_space() or unicode.is_default_ignorable(c))
+  not seen.is_empty()
+    and seen.chars.all(c => c is '?' | '-' | '–' | '—' or unicode.is_default_ignorable(c))
 }
 
 // Removes the differences that nobody can see: invisible characters, spacing, and how an accent was

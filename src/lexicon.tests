@@ -5,7 +5,7 @@ const header = "language,word,meanings\n"
 const trees: Str = embed "../examples/trees.csv"
 
 test "languages, meanings and words are numbered in alphabetical order" {
-  expect parse("{header}German,Holz,wood; firewood\nDanish,træ,wood;tree\n") == Lexicon {
+  expect parse("{header}German,Holz,wood; firewood\nDanish,træ,wood;tree\n").lexicon == Lexicon {
     languages: ["Danish", "German"],
     meanings: ["firewood", "tree", "wood"],
     words: [
@@ -40,13 +40,13 @@ test "the headings of other columns don't matter" {
 }
 
 test "case tells words apart, but not languages or meanings" {
-  lexicon = parse("{header}Sanskrit,kAla,Time\nsanskrit,kala,time\n")
+  lexicon = parse("{header}Sanskrit,kAla,Time\nsanskrit,kala,time\n").lexicon
   expect lexicon.languages == ["Sanskrit"] and lexicon.meanings == ["Time"]
   expect lexicon.words.map(word => word.form) == ["kAla", "kala"]
 }
 
 test "an accent may be typed as one character or two" {
-  expect parse("{header}French,for\u{ea}t,a\nFrench,fore\u{302}t,b\n").words.size == 1
+  expect parse("{header}French,for\u{ea}t,a\nFrench,fore\u{302}t,b\n").lexicon.words.size == 1
 }
 
 // Returns every character that Unicode says can't be seen.
@@ -79,11 +79,11 @@ test "marks for direction and line breaks change no name in any script" {
 
 test "the invisible characters that shape a script's letters are part of a word" {
   form = each("می\u{200c}رود", "क्\u{200d}ष", "葛\u{e0100}", "ᠨ\u{180e}ᠠ")
-  expect parse("{header}a,{form},c").words[0].form == form
+  expect parse("{header}a,{form},c").lexicon.words[0].form == form
 }
 
 test "two languages may have the same word" {
-  expect parse("{header}Danish,ild,fire\nNorwegian,ild,fire\n").words.size == 2
+  expect parse("{header}Danish,ild,fire\nNorwegian,ild,fire\n").lexicon.words.size == 2
 }
 
 test "what's missing is reported" {
@@ -93,6 +93,11 @@ test "what's missing is reported" {
   expect parse("{header}a,b,c\n ,b,c\n") fails Problem.blank_cell(3, "language")
   expect parse("{header}a,,c\n") fails Problem.blank_cell(2, "word")
   expect parse("{header}a,b,; ;\n") fails Problem.blank_cell(2, "meanings")
+}
+
+test "a word that has anything but question marks and dashes is kept" {
+  form = each("Ø", "0", "-to", "?a", "a-", "? ?", "_", "ʔ", "−", "-\u{301}")
+  expect parse("{header}a,{form},c").lexicon.words[0].form == form
 }
 
 test "meanings that are separated by commas aren't silently dropped" {
@@ -128,7 +133,7 @@ test "every row is read, with all of its meanings" (typed: List<TypedRow>) {
     })
   }
 
-  expect read_rows(text) == expected
+  expect read_rows(text) == Rows { kept: expected }
 }
 
 // Quotes a cell only if it has to, as a spreadsheet does.
@@ -197,6 +202,6 @@ test "damaged input doesn't crash or hang the reader" (position: u16, new_byte: 
   if new_byte is some(byte) { input[index] = byte } else { input.truncate(index) }
   _ = tasks.isolated(
     limits: tasks.Limits { cpu: :total(1s), memory: 1 << 28 },
-    () => parse(input.utf8_lossy()).words.size catch _ { 0 },
+    () => parse(input.utf8_lossy()).lexicon.words.size catch _ { 0 },
   )
 }

@@ -5,20 +5,23 @@ import io
 import system
 import ./atlas { Atlas }
 import ./file_names
-import ./lexicon { Lexicon }
+import ./lexicon { Lexicon, Reading }
 import ./network
 import ./panels
 import ./report
 import ./sheet
 import ./svg { Picture }
+import ./warnings
 
 // The table and the pictures are made from the list that was read, and from a network that fits it.
 claim before report.text(listed, inferred) {
-  lexicon.parse returned listed and network.is_network_of(inferred, listed.words)
+  (any lexicon.parse(_) returned reading { identical(reading.lexicon, listed) })
+    and network.is_network_of(inferred, listed.words)
 }
 
 claim before Atlas.new(listed, inferred) {
-  lexicon.parse returned listed and network.is_network_of(inferred, listed.words)
+  (any lexicon.parse(_) returned reading { identical(reading.lexicon, listed) })
+    and network.is_network_of(inferred, listed.words)
 }
 
 // Rule 4: a run makes one layout, and every picture that it saves shows that one.
@@ -29,6 +32,9 @@ claim before save(_, picture) {
 }
 
 claim never uses files except [files.read, io.make_folders, save]
+
+// A run only warns once it has saved its pictures and printed its table.
+claim before warn(_) { write_results returned _ }
 
 // Infers a network of meanings from the words that cover them in different languages.
 data Options {
@@ -47,7 +53,7 @@ fn read_list(file: cli.FileOrDash) -> List<u8> {
   io.reader_or_stdin(file.path()).read_all() catch e { fail Failure.read_failed("{e}") }
 }
 
-fn parse_list(list: [u8]) -> Lexicon {
+fn parse_list(list: [u8]) -> Reading {
   text = list.utf8() else fail Failure.bad_input("the list of words isn't in UTF-8")
   lexicon.parse(text) catch e {
     fail Failure.bad_input(match e {
@@ -116,13 +122,15 @@ fn prepare_outputs(options: Options, list: [u8], languages: [Text]) {
 
 fn run(options: Options) {
   list = read_list(options.words)
-  parsed = parse_list(list)
+  reading = parse_list(list)
+  parsed = reading.lexicon
   prepare_outputs(options, list, parsed.languages) catch io.Error(e) {
     fail Failure.write_failed("{e}")
   }
 
   inferred = network.infer(parsed.words)
   write_results(options, parsed, inferred) catch e { fail Failure.write_failed("{e}") }
+  for message in warnings.about_list(reading) { warn(message) }
 }
 
 // The table comes last, so that a reader that stops early doesn't cost the pictures.
@@ -134,6 +142,10 @@ fn write_results(options: Options, parsed: Lexicon, inferred: network.Network) {
   }
 
   io.with_stdout(add => add(report.text(parsed, inferred)))
+}
+
+fn warn(message: Str) {
+  Log.line("meanings: warning: {system.unquoted_line(message)}")
 }
 
 fn report_error(exit_code: u8, message: Str) -> u8 {

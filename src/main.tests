@@ -190,6 +190,19 @@ test "a list whose words are all missing is refused" with scenarios {
   })
 }
 
+test "a run that fails gives no warning" with scenarios {
+  with_tool(() => {
+    write_file("taken", "")
+    write_file("maps/a.svg/kept", "")
+    (options, expected) = each(
+      ("--out taken", refusal(3, "\"taken\": it isn't a folder")),
+      ("--out maps", refusal(3, "\"maps/a.svg\": it's a folder")),
+      ("--out . --sheet a.svg", refusal(2, "--sheet would replace a.svg, which --out saves")),
+    )
+    expect run_command("- {options}", input: "{header}A,?,a\nA,x,March;march") == expected
+  })
+}
+
 test "a row with no word doesn't decide how a name is spelled" with scenarios {
   with_tool(() => {
     stdout = """

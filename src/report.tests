@@ -1,5 +1,5 @@
 fn report_for(rows: Str) -> Text {
-  parsed = lexicon.parse("language,word,meanings\n{rows}")
+  parsed = lexicon.parse("language,word,meanings\n{rows}").lexicon
   text(parsed, network.infer(parsed.words))
 }
 

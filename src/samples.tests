@@ -35,9 +35,9 @@ pub fn all_linked(meaning_count: Size) -> Text {
   text
 }
 
-pub fn random_lexicon(seed: u64) -> Lexicon { lexicon.parse(random_list(seed)) }
+pub fn random_lexicon(seed: u64) -> Lexicon { lexicon.parse(random_list(seed)).lexicon }
 
 pub fn atlas_for(list: Str) -> Atlas {
-  parsed = lexicon.parse(list)
+  parsed = lexicon.parse(list).lexicon
   Atlas(parsed, network.infer(parsed.words))
 }
