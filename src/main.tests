@@ -243,3 +243,33 @@ test "rows with no word are counted, and change no table or picture" (seed: u64)
     expect read_file("a.svg") is some(file) and read_file("b.svg") == file
   })
 }
+
+fn stray_quote(line: Int, column: Str) -> CommandResult {
+  refusal(
+    1,
+    "line {line}: the text under \"{column}\" runs over more than one line. Is there a stray quote?",
+  )
+}
+
+test "stray quotes that would swallow a row are refused, and nothing is saved" with scenarios {
+  with_tool(() => {
+    write_file("words.tsv", "language\tword\tmeanings\nC\tz\ta;c\nA\t\"x\ta;b\nB\ty\"\tb;c\n")
+    expect run_command("words.tsv --out maps --sheet all.svg") == stray_quote(3, "word")
+    expect read_file("maps/network.svg") is none and read_file("all.svg") is none
+    expect run_command("-", input: "{header}A,x,\"a;b\nB,y,b;c\"\n") == stray_quote(2, "meanings")
+  })
+}
+
+test "a line may break beside a semicolon, at a cell's end or in another column" with scenarios {
+  with_tool(() => {
+    input = "language,word,meanings,note\nA,\"\"\"x\",\"a;\nb\",\"two\nlines\"\nB,\"y\n\",a;b,\n"
+    stdout = """
+      2 languages, 2 words, 2 meanings, 1 link
+
+      support  meaning  meaning
+            2  a        b
+
+      """
+    expect run_command("-", input: input) == CommandResult { stdout }
+  })
+}
