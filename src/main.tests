@@ -273,3 +273,22 @@ test "a line may break beside a semicolon, at a cell's end or in another column"
     expect run_command("-", input: input) == CommandResult { stdout }
   })
 }
+
+test "a quote that closes on a later row is refused at its own row" (seed: u64) with scenarios {
+  var rng = random.new(seed), columns: List<Text> = ["language", "word", "meanings"]
+  rng.shuffle(edit columns)
+  var rows = List.filled_by(rng.between(2, 6), at => {
+    columns.map(column => if column == "word" and rng.chance(0.3) { "?" } else { "{column} {at}" })
+  })
+
+  (first, opened) = (rng.below(rows.size - 1), rng.below(3))
+  (last, closed) = (rng.between(first + 1, rows.size - 1), rng.below(3))
+  rows[first][opened].insert(0, "\"")
+  rows[last][closed].push('"')
+
+  between = [",", "\t", ";", "|"][rng.below(4)]
+  input = ([columns] + rows).map(cells => cells.join(between)).join(["\n", "\r\n"][rng.below(2)])
+  with_tool(() => {
+    expect run_command("-", input: input) == stray_quote(first + 2, columns[opened])
+  })
+}
