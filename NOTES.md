@@ -5,10 +5,9 @@
 - **Are meanings that differ only in case the same?** Here they are, so a stray capital can't split
   a meaning. But `March` and `march` silently become one, and so do `Maße` and `Masse`. The
   alternative is to keep them apart, or to refuse a list that has both.
-- **Is a `"` in a TSV file a quote?** Here it is, as in CSV. So a word that begins with one, as for
-  stress in X-SAMPA, has to be quoted. If it isn't, the list is usually refused, but if a later
-  row's word ends with one, the rows between are read as one word. The alternative is to read TSV
-  without quotes, which would misread what Excel writes.
+- **Is a row with no word skipped even if its language or a meaning runs over several lines?** Here
+  the list is refused, since a stray quote in that row may have swallowed others, and skipping it
+  would lose them too. The alternative is to skip it, as rule 9 would have it.
 - **What should happen when a map has no room for its marks?** With 30 meanings that are all linked
   there's still room, but with 45 about a tenth of the marks lie on two links, against rule 3. Here
   it's drawn anyway, and the table is right. The alternative is a larger page, or a warning.
@@ -58,5 +57,7 @@
   program changed the list on its way there.
 - A row that lacks its language, word or meanings is an error, unless the whole row is blank or says
   that there's no word. So is a list with no words, once such rows are skipped.
+- A line break beside a semicolon is only fine between meanings, and not in a language or a word. A
+  line of spaces or invisible characters has no text, and a lone carriage return breaks a line too.
 - Spaces around a `?` or a dash, and invisible characters, don't make it a word, but `? ?` is one. A
   row with no word still needs as many cells as the header, or it isn't clear which is the word.

@@ -37,6 +37,16 @@ Where no word is known, write `?` or a dash. A row whose word is made only of `?
 is skipped, even if its language or meanings are blank, and one warning counts such rows. `Ø`, `0`,
 `-to` and `?a` are words, and a blank word is a mistake.
 
+A `"` is a quote in both CSV and TSV, so write the word `"x` as `"""x"`. Two stray quotes would make
+one cell of the rows between them, so a list is refused if a language, a word or a single meaning has
+text on more than one line. A line may still break beside a semicolon between meanings, at either
+end of a cell, or in another column. So stray quotes go unnoticed if:
+
+- they're in another column, such as a note or its heading, where they can still swallow rows
+- every line break between them is beside such a semicolon or at the cell's end, as when `A,x,"a;` is
+  followed by `B,y,b"`, which gives A the meaning `B,y,b`
+- both are on one line, as in the word `"x"`, which is read as `x`
+
 `--out` never removes a file. If you drop or rename a language, its old panel stays in the folder,
 with the meanings in their old places.
 

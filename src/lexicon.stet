@@ -16,12 +16,17 @@ pub data Lexicon { languages: List<Text>, meanings: List<Text>, words: List<Word
 // `skipped_count` is the number of rows that say that no word is known.
 pub data Reading { lexicon: Lexicon, skipped_count: Int }
 
-pub type Problem = missing_column(Text) | blank_cell(line: Int, column: Text) | no_words
+pub type Problem =
+  | missing_column(Text)
+  | blank_cell(line: Int, column: Text)
+  | several_lines(line: Int, column: Text)
+  | no_words
 
 pub fn Problem.message(self) -> Text {
   match self {
     :missing_column(column) => "the first row must name a column \"{column}\""
     :blank_cell(line, column) => "line {line}: nothing is given under \"{column}\""
+    :several_lines(line, column) => "line {line}: the text under \"{column}\" runs over more than one line. Is there a stray quote?"
     :no_words => "there are no words"
   }
 }
@@ -182,6 +187,8 @@ fn read_rows(text: Str) -> Rows {
 
   var rows = Rows {}
   while next_filled_row(edit reader) {
+    // This comes first, since a stray quote can upset the count of cells, or be in a skipped row.
+    refuse_several_lines(reader, header)
     if reader.row.size != header.size {
       fail csv.ParseError { line: reader.line, kind: :wrong_cell_count }
     }
@@ -229,6 +236,25 @@ fn next_filled_row(edit reader: csv.Reader) -> Bool {
 fn column_name(heading: Str) -> Text {
   name = unicode.name_key(tidy(heading))
   if name == "meaning" { "meanings" } else { name }
+}
+
+// Two stray quotes make one cell of all the rows between them.
+fn refuse_several_lines(reader: csv.Reader, header: [Text]) {
+  for at, cell in reader.row.first_items(header.size) {
+    if not cell.has('\n') and not cell.has('\r') { continue }
+    is_broken = match header[at] {
+      "language" | "word" => has_several_lines(cell)
+      // As in `tidy`, a Greek question mark becomes the semicolon that it looks like.
+      "meanings" => unicode.nfc(cell).split(';').any(name => has_several_lines(name))
+      else => false
+    }
+
+    if is_broken { fail Problem.several_lines(reader.line, header[at]) }
+  }
+}
+
+fn has_several_lines(name: Str) -> Bool {
+  unicode.split_where(name, c => c is '\n' | '\r').count(line => not tidy(line).is_empty()) > 1
 }
 
 fn cell_under(reader: csv.Reader, header: [Text], column: Str) -> Str {

@@ -100,17 +100,30 @@ test "a word that has anything but question marks and dashes is kept" {
   expect parse("{header}a,{form},c").lexicon.words[0].form == form
 }
 
+test "a name on several lines is refused, but blank lines around it aren't" {
+  gap = each("\n", "\r\n", "\r", " \n\u{200b}\n\t")
+  expect parse("{header}\"A;{gap}B\",x,a") fails Problem.several_lines(2, "language")
+  expect parse("{header}A,\"x{gap};y\",a") fails Problem.several_lines(2, "word")
+  expect parse("{header}A,x,\"a;b{gap}c;d\"") fails Problem.several_lines(2, "meanings")
+  expect parse("{header}\"{gap}A{gap}\",\"{gap}x{gap}\",\"{gap}a{gap};{gap}b\u{37e}{gap}c{gap}\"")
+    == parse("{header}A,x,a;b;c")
+}
+
+test "a stray quote's line counts blank lines, and the breaks in earlier cells" {
+  expect parse("{header}\nA,x,\"a;\nb\"\nB,\"y,a\nC,z\",b") fails Problem.several_lines(5, "word")
+}
+
 test "meanings that are separated by commas aren't silently dropped" {
   expect parse("{header}Danish,træ,tree,wood\n") fails csv.ParseError { line: 2, .. }
 }
 
 // Reading the cells isn't proved. Here each has a way to be typed, and the text that it stands for.
-table Cell | typed: Str               | text: Str {
-  plain    | "wood"                   | "wood"
-  upper    | "Wood"                   | "Wood"
-  spaced   | " small \u{a0} forest "  | "small forest"
-  accent   | "fore\u{302}t"           | "for\u{ea}t"
-  quoted   | "a \"log\",\nor a stick" | "a \"log\", or a stick"
+table Cell | typed: Str                | text: Str {
+  plain    | "wood"                    | "wood"
+  upper    | "Wood"                    | "Wood"
+  spaced   | " small \u{a0} forest "   | "small forest"
+  accent   | "fore\u{302}t"            | "for\u{ea}t"
+  quoted   | "a \"log\", or a stick\n" | "a \"log\", or a stick"
 }
 
 data TypedRow { language: Cell, form: Cell, first: Cell, more: List<Cell> }
