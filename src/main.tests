@@ -292,3 +292,22 @@ test "a quote that closes on a later row is refused at its own row" (seed: u64) 
     expect run_command("-", input: input) == stray_quote(first + 2, columns[opened])
   })
 }
+
+fn merge_warning(spellings: [Text]) -> Text {
+  warning("these spellings were merged into one meaning: \"{spellings.join("\", \"")}\"")
+}
+
+test "meanings that are merged are named in a warning" with scenarios {
+  with_tool(() => {
+    stdout = """
+      2 languages, 2 words, 3 meanings, 2 links
+
+      support  meaning  meaning
+            1  Gewicht  Masse    only A
+            1  Masse    Menge    only B
+
+      """
+    expect run_command("-", input: "{header}A,x,Maße; Gewicht\nB,y,Masse; Menge\n")
+      == CommandResult { stdout, stderr: merge_warning(["Masse", "Maße"]) }
+  })
+}
