@@ -1,5 +1,6 @@
 // These tests run the real main on a simulated machine.
 import random
+import unicode
 import server/scenarios { CommandResult, read_file, run_command, write_file }
 import ./samples
 
@@ -309,5 +310,43 @@ test "meanings that are merged are named in a warning" with scenarios {
       """
     expect run_command("-", input: "{header}A,x,Maße; Gewicht\nB,y,Masse; Menge\n")
       == CommandResult { stdout, stderr: merge_warning(["Masse", "Maße"]) }
+  })
+}
+
+// Returns the name with a difference that nobody can see, or with none.
+fn retyped(name: Str, edit rng: random.Rng) -> Text {
+  match rng.below(4) {
+    0 => unicode.nfd(name)
+    1 => " {name.replace(" ", " \u{a0}")} "
+    2 => "\u{200e}{name}\u{ad}"
+    else => "{name}"
+  }
+}
+
+test "each meaning's spellings get one warning, if there are several" (seed: u64) with scenarios {
+  // Both the meanings and their spellings are in the order of the warnings.
+  meanings: List<List<Text>> = [
+    ["FORÊT", "Forêt", "forêt"],
+    ["March", "march"],
+    ["MASSE", "Masse", "Maße"],
+    ["Small forest", "small forest"],
+    ["ΟΔΌΣ", "οδός", "οδόσ"],
+  ]
+  var rng = random.new(seed), rows: List<Text> = ["A,x,tree", "a,X,tree", "A,?,Tree;mARCH"]
+  var expected = skip_warning("1 row")
+  for spellings in meanings {
+    used = spellings.filter(_ => rng.chance(0.5))
+    if used.size > 1 { expected.add(merge_warning(used)) }
+    for name in used {
+      for _ in 0..rng.between(1, 3) {
+        rows.push("B,w{rng.below(3)},tree;{retyped(name, edit rng)}")
+      }
+    }
+  }
+
+  rng.shuffle(edit rows)
+  with_tool(() => {
+    outcome = run_command("-", input: header + rows.join("\n"))
+    expect outcome.exit_code == 0 and outcome.stderr == expected
   })
 }
