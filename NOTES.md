@@ -2,9 +2,6 @@
 
 ## Open questions about the spec
 
-- **Are meanings that differ only in case the same?** Here they are, so a stray capital can't split
-  a meaning. But `March` and `march` silently become one, and so do `Maße` and `Masse`. The
-  alternative is to keep them apart, or to refuse a list that has both.
 - **Is a row with no word skipped even if its language or a meaning runs over several lines?** Here
   the list is refused, since a stray quote in that row may have swallowed others, and skipping it
   would lose them too. The alternative is to skip it, as rule 9 would have it.
@@ -39,7 +36,9 @@
   to the first meanings in the alphabet.
 - Links are tried for removal in the opposite order: least support first.
 - Languages and meanings that differ only in case are the same, and are shown in the spelling that
-  sorts first. Words that differ in case are different, since some transcriptions depend on it.
+  sorts first. The warnings about merged meanings come in alphabetical order, after the one about
+  skipped rows, whose spellings don't count.
+- Words that differ in case are different, since some transcriptions depend on it.
 - Invisible characters, such as direction marks, soft hyphens and zero-width spaces, are dropped.
   The joiners and selectors that shape letters are kept, unless the rest of the name is ASCII.
 - Words of one language that cover the very same meanings share one outline. An outline has a hole

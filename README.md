@@ -47,6 +47,10 @@ end of a cell, or in another column. So stray quotes go unnoticed if:
   followed by `B,y,b"`, which gives A the meaning `B,y,b`
 - both are on one line, as in the word `"x"`, which is read as `x`
 
+Meanings that differ only in case are merged, as `March` and `march` are, or `Maße` and `Masse`. Each
+such meaning gets a warning that names all of its spellings, so that you can rename one. There's none
+for languages, or for a difference in spacing, invisible characters or how an accent was typed.
+
 `--out` never removes a file. If you drop or rename a language, its old panel stays in the folder,
 with the meanings in their old places.
 

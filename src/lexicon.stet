@@ -13,8 +13,11 @@ pub data Word { language: Language, form: Text, meanings: List<Meaning> }
 // Every list here is sorted and has no repeats, so the order of the input's rows has no effect.
 pub data Lexicon { languages: List<Text>, meanings: List<Text>, words: List<Word> }
 
+// The spellings of each meaning that was written in several, by the key that they share.
+pub type Mergers = Map<Text, Set<Text>>
+
 // `skipped_count` is the number of rows that say that no word is known.
-pub data Reading { lexicon: Lexicon, skipped_count: Int }
+pub data Reading { lexicon: Lexicon, skipped_count: Int, mergers: Mergers }
 
 pub type Problem =
   | missing_column(Text)
@@ -91,6 +94,20 @@ pub spec fn is_lexicon_of(lexicon: Lexicon, rows: [Row]) -> Bool {
     and has_words_of(lexicon, rows)
 }
 
+// A spelling is listed exactly when another was written that counts as the same name.
+pub spec fn lists_mergers(mergers: Mergers, written: [Text]) -> Bool {
+  (every key, spellings in mergers {
+    spellings.size > 1 and every name: Text {
+      spellings.has(name) == (written.has(name) and unicode.name_key(name) == key)
+    }
+  })
+    and every a in written {
+      every b in written {
+        if a != b and is_same_name(a, b) { mergers.has(unicode.name_key(a)) }
+      }
+    }
+}
+
 // Rule 7: the rows can come in any order. All that's printed or drawn is made from the Lexicon.
 pub proof fn row_order_is_ignored(a: [Row], b: [Row]) {
   require every row: Row { a.has(row) == b.has(row) }
@@ -103,12 +120,38 @@ pub proof fn row_order_is_ignored(a: [Row], b: [Row]) {
 pub fn parse(text: Str) -> Reading {
   claim if succeeds { is_lexicon_of(result.lexicon, read_rows(text).kept) }
   claim if succeeds { result.lexicon == Lexicon.of(read_rows(text).kept) }
+  claim if succeeds {
+    lists_mergers(result.mergers, read_rows(text).kept.flat_map(row => row.meanings))
+  }
+
   claim if read_rows(text) returns rows { fails == rows.kept.is_empty() }
 
   rows = read_rows(text)
   if rows.kept.is_empty() { fail Problem.no_words }
 
-  Reading { lexicon: Lexicon.of(rows.kept), skipped_count: rows.skipped_count }
+  Reading {
+    lexicon: Lexicon.of(rows.kept),
+    skipped_count: rows.skipped_count,
+    mergers: find_mergers(rows.kept.flat_map(row => row.meanings)),
+  }
+}
+
+fn find_mergers(written: [Text]) -> Mergers {
+  claim lists_mergers(result, written)
+
+  var mergers = Mergers()
+  distinct = Set.of(written).keys()
+  for at, name in distinct {
+    invariant every key: Text, each: Text {
+      (mergers.get(key) is some(spellings) and spellings.has(each))
+        == (distinct[..at].has(each) and unicode.name_key(each) == key)
+    }
+
+    mergers.get_or_insert(unicode.name_key(name), Set()).add(name)
+  }
+
+  mergers.retain((_, spellings) => spellings.size > 1)
+  mergers
 }
 
 fn Lexicon.of(rows: [Row]) -> Lexicon {

@@ -313,6 +313,16 @@ test "meanings that are merged are named in a warning" with scenarios {
   })
 }
 
+test "a warning has every spelling in full, on one line" with scenarios {
+  with_tool(() => {
+    ending = "ü".repeat(2_000)
+    expect run_command("-", input: "{header}A,x,a{ending};A{ending}").stderr
+      == merge_warning(["A{ending}", "a{ending}"])
+    expect run_command("-", input: "{header}A,x,\"a\u{2028}b\u{1b};\nA b\u{1b}\"").stderr
+      == merge_warning([`A b\x1b`, `a b\x1b`])
+  })
+}
+
 // Returns the name with a difference that nobody can see, or with none.
 fn retyped(name: Str, edit rng: random.Rng) -> Text {
   match rng.below(4) {

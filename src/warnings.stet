@@ -2,6 +2,17 @@
 import ./lexicon { Reading }
 
 pub fn about_list(reading: Reading) -> List<Text> {
-  if reading.skipped_count == 0 { return [] }
-  ["skipped {reading.skipped_count.with_noun("row")} with \"?\" or a dash for a word"]
+  var messages = List<Text>()
+  if reading.skipped_count > 0 {
+    messages.push(
+      "skipped {reading.skipped_count.with_noun("row")} with \"?\" or a dash for a word"
+    )
+  }
+
+  for key in reading.mergers.keys().sorted() {
+    quoted = reading.mergers[key].keys().sorted().map(spelling => "\"{spelling}\"").join(", ")
+    messages.push("these spellings were merged into one meaning: {quoted}")
+  }
+
+  messages
 }
