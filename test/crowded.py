@@ -3,18 +3,37 @@
 import itertools
 import os
 import subprocess
+import xml.etree.ElementTree as ET
 
-ROWS = [f"A,w{a}-{b},m{a};m{b}\n" for a, b in itertools.combinations(range(1, 46), 2)]
+import rules
+from drawing import Panel
 
 
-def run(*options):
-    text = "".join(["language,word,meanings\n", *ROWS])
+def all_linked(meaning_count, language_count):
+    pairs = itertools.combinations(range(1, meaning_count + 1), 2)
+    return [f"l{language},w{a}-{b},m{a};m{b}" for a, b in pairs for language in range(language_count)]
+
+
+def warned_count(rows):
+    _, warnings, files = rules.run(rows)
+    return rules.check_warning(warnings, Panel(ET.fromstring(files["network.svg"])))
+
+
+def run(rows, *options):
+    text = "\n".join(["language,word,meanings", *rows])
     return subprocess.run([os.environ["PROGRAM"], "-", *options], input=text, encoding="utf-8", capture_output=True, check=True)
 
 
-plain = run()
+assert warned_count(all_linked(45, 1)) > 0
+assert warned_count(all_linked(30, 1)) == 0
+
+# A number's circle is larger than a diamond, and grows with its digits.
+assert warned_count(all_linked(20, 2)) > 0
+assert warned_count(all_linked(12, 100)) > 0
+
+rows = all_linked(45, 1)
+plain = run(rows)
 assert plain.stderr == "" and "990 links\n" in plain.stdout
-for options in [("--out", "maps"), ("--sheet", "all.svg")]:
-    drawn = run(*options)
-    assert drawn.stdout == plain.stdout, options
-    assert drawn.stderr.count("\n") == 1 and "the table is right" in drawn.stderr, f"no warning with {options}"
+panels, sheet = run(rows, "--out", "maps"), run(rows[::-1], "--sheet", "all.svg")
+assert panels.stdout == sheet.stdout == plain.stdout
+assert panels.stderr == sheet.stderr != ""

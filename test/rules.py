@@ -15,23 +15,26 @@ from drawing import SVG, Box, Panel, area_of, distance, fills, is_inked, numbers
 # Positions are written to a tenth of a pixel.
 ROUNDING = 0.2
 
+CROWDING_WARNING = r"meanings: warning: the diamond or number of ([1-9][\d,]*) links? lies on another link, but the table is right\n"
+
 
 def run(rows):
-    """Returns what's printed, and the contents of each file that's saved."""
+    """Returns what's printed, the warnings, and the contents of each file that's saved."""
     with tempfile.TemporaryDirectory(dir=".") as folder:
         command = [os.environ["PROGRAM"], "-", "--out", folder, "--sheet", f"{folder}/sheet.svg"]
         text = "".join(f"{row}\n" for row in ["language,word,meanings"] + rows)
-        printed = subprocess.run(command, input=text, encoding="utf-8", stdout=subprocess.PIPE, check=True).stdout
+        done = subprocess.run(command, input=text, encoding="utf-8", capture_output=True)
+        assert done.returncode == 0, done.stderr
         files = {}
         for name in os.listdir(folder):
             with open(f"{folder}/{name}", encoding="utf-8") as file:
                 files[name] = file.read()
-        return printed, files
+        return done.stdout, done.stderr, files
 
 
 def check(languages):
     """Returns the panel of the common network."""
-    printed, files = run(rows_of(languages))
+    printed, warnings, files = run(rows_of(languages))
     assert files.keys() == {f"{name}.svg" for name in ["network", "sheet", *languages]}
 
     overview = Panel(ET.fromstring(files["network.svg"]))
@@ -40,6 +43,7 @@ def check(languages):
     check_nothing_is_in_the_way(overview)
     check_marks(overview, None)
     check_marks_are_apart(overview)
+    check_warning(warnings, overview)
     panels = [overview]
     for language, words in sorted(languages.items()):
         panel = Panel(ET.fromstring(files[f"{language}.svg"]))
@@ -178,6 +182,24 @@ def check_marks_are_apart(panel):
         for link, extent in extents:
             is_near = link is not own and extent.overlaps(mark.area)
             assert not (is_near and distance(mark.area.center(), link.line) <= 2.5), f"rule 3: {mark} is on another link"
+
+
+def check_warning(warnings, panel):
+    """The warning counts the marks that reach another link, and there's no other. Returns the count."""
+    found = re.fullmatch(CROWDING_WARNING, warnings)
+    assert found or not warnings, warnings
+    count = int(found[1].replace(",", "")) if found else 0
+
+    extents = [(link, Box.around(link.line)) for link in panel.links.values()]
+    gaps = []
+    for mark, own in marked_links(panel):
+        near = [link for link, extent in extents if link is not own and extent.overlaps(mark.area.grown(ROUNDING))]
+        room = min((distance(mark.area.center(), link.line) for link in near), default=math.inf)
+        gaps.append(room - (mark.area.right - mark.area.left) / 2)
+
+    surely, perhaps = (sum(gap < limit for gap in gaps) for limit in (-ROUNDING, ROUNDING))
+    assert surely <= count <= perhaps, f"rule 3: {surely} marks lie on another link, but the run warned of {count}"
+    return count
 
 
 def check_outlines(panel, words):
