@@ -5,9 +5,10 @@
 - **Is a row with no word skipped even if its language or a meaning runs over several lines?** Here
   the list is refused, since a stray quote in that row may have swallowed others, and skipping it
   would lose them too. The alternative is to skip it, as rule 9 would have it.
-- **What should happen when a map has no room for its marks?** With 30 meanings that are all linked
-  there's still room, but with 45 about a tenth of the marks lie on two links, against rule 3. Here
-  it's drawn anyway, and the table is right. The alternative is a larger page, or a warning.
+- **When does a mark lie on another link?** Here, when the middle of that link's line passes under a
+  number's circle, or within 6 pixels of a diamond's center, which is as far as its corners. So a
+  line under a circle's edge counts, even if it misses the digits, and one that only grazes a mark's
+  border doesn't. The alternative is to count only the links that run through a mark's middle.
 
 ## Rules that must always hold
 
@@ -15,8 +16,9 @@
    that the word doesn't cover.
 2. No link is spare: without any one of them, rule 1 would break for some word.
 3. A language supports a link if one of its words covers both ends, and counts once however many
-   do. A link is marked exactly when one language supports it. The mark is on that link alone, and I
-   can see it.
+   do. A link is marked exactly when one language supports it. I can see the mark. Each saved diamond
+   or number lies on its own link alone, or the run warns me, with the number of links whose mark
+   doesn't.
 4. A meaning is in the same place in every panel.
 5. A word's outline holds all of its meanings and no others.
 6. Nothing hides a meaning, and no link runs through a meaning that isn't one of its ends.
@@ -36,8 +38,9 @@
   to the first meanings in the alphabet.
 - Links are tried for removal in the opposite order: least support first.
 - Languages and meanings that differ only in case are the same, and are shown in the spelling that
-  sorts first. The warnings about merged meanings come in alphabetical order, after the one about
-  skipped rows, whose spellings don't count.
+  sorts first. The spellings in skipped rows don't count.
+- The warning about skipped rows comes first, then those about merged meanings in alphabetical
+  order, and then the one about marks.
 - Words that differ in case are different, since some transcriptions depend on it.
 - Invisible characters, such as direction marks, soft hyphens and zero-width spaces, are dropped.
   The joiners and selectors that shape letters are kept, unless the rest of the name is ASCII.

@@ -66,6 +66,8 @@ The exit code is 1 for a mistake in the list, 2 for a wrong option or a file tha
 - A link that only one language supports is dashed and has a red diamond. The diamond is filled in
   that language's panel, and hollow in the other languages'. In a browser, point at the link to see
   which language it is.
+- A dense map may have no room to keep each diamond or number on its own link alone. It's drawn
+  anyway, and a warning says how many links' marks lie on another link. The table is still right.
 
 The map reads best with up to a few dozen meanings. Links for 200,000 words take about a second to
 infer, but a tangled map of 1,000 meanings takes a second or more for each panel. Very

@@ -25,7 +25,8 @@ const map_margin = 64.0
 pub data Road { route: Route, mark: Point }
 
 // `names` and `boxes` have an item for each meaning, and a name is split into lines. `frame` is the
-// part of the page that the map takes: its whole width, below the heading.
+// part of the page that the map takes: its whole width, below the heading. `crowded_count` is the
+// number of links whose mark lies on another link too.
 pub type Atlas {
   pub readonly lexicon: Lexicon,
   pub readonly network: Network,
@@ -33,6 +34,7 @@ pub type Atlas {
   pub readonly boxes: List<Rect>,
   pub readonly roads: Map<Link, Road>,
   pub readonly frame: Rect,
+  pub readonly crowded_count: Int,
 }
   claim @boxes.size == @lexicon.meanings.size and @names.size == @lexicon.meanings.size
   claim every link: Link { @roads.has(link) == @network.links.has(link) }
@@ -54,6 +56,7 @@ pub fn Atlas.new(take lexicon: Lexicon, take network: Network) -> Atlas {
   var found = edges.map(edge => routes.find(boxes, edge))
   var places = marks.place(boxes, edges, found, supports)
   marks.make_room(boxes, edges, supports, edit found, edit places)
+  crowded_count = marks.count_crowded(found, places, supports)
 
   var roads = Map<Link, Road>()
   for at, link in links {
@@ -62,7 +65,7 @@ pub fn Atlas.new(take lexicon: Lexicon, take network: Network) -> Atlas {
     roads[link] = Road { route: found[at], mark: places[at] }
   }
 
-  Atlas { lexicon, network, names, boxes, roads, frame }
+  Atlas { lexicon, network, names, boxes, roads, frame, crowded_count }
 }
 
 pub fn Atlas.width(self) -> F64 { @frame.size().x }

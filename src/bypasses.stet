@@ -1,9 +1,6 @@
 // Where other links leave a mark no place of its own, bends its link out to a place that's clear.
 part of marks
 
-// At this distance from other links, a diamond doesn't reach them.
-const least_room = 6.0
-
 // How far to each side of a link a clear place is looked for, and in what steps.
 const bypass_step = 8
 const max_bypass = 240

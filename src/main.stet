@@ -80,6 +80,7 @@ fn save_panels(folder: Path, atlas: Atlas) {
 }
 
 fn save_sheet(path: Path, atlas: Atlas) {
+  claim before save(_, picture) { panels.shows_map(picture.body, atlas) }
   claim before save(_, picture) {
     svg.includes(picture.body, panels.overview(atlas).body)
       and every language in 0..atlas.lexicon.languages.size {
@@ -129,19 +130,27 @@ fn run(options: Options) {
   }
 
   inferred = network.infer(parsed.words)
-  write_results(options, parsed, inferred) catch e { fail Failure.write_failed("{e}") }
+  crowded_count = write_results(options, parsed, inferred) catch e {
+    fail Failure.write_failed("{e}")
+  }
+
   for message in warnings.about_list(reading) { warn(message) }
+  if crowded_count > 0 { warn(warnings.about_marks(crowded_count)) }
 }
 
-// The table comes last, so that a reader that stops early doesn't cost the pictures.
-fn write_results(options: Options, parsed: Lexicon, inferred: network.Network) {
+// Returns the number of links whose saved mark lies on another link. The table comes last, so that
+// a reader that stops early doesn't cost the pictures.
+fn write_results(options: Options, parsed: Lexicon, inferred: network.Network) -> Int {
+  var crowded_count = 0
   if options.out is not none or options.sheet is not none {
     atlas = Atlas(parsed, inferred)
     if options.out is some(folder) { save_panels(folder.path(), atlas) }
     if options.sheet is some(file) { save_sheet(file.path(), atlas) }
+    crowded_count = atlas.crowded_count
   }
 
   io.with_stdout(add => add(report.text(parsed, inferred)))
+  crowded_count
 }
 
 fn warn(message: Str) {

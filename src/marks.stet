@@ -9,6 +9,9 @@ part bypasses
 // A mark that's this far from every other link plainly belongs to its own.
 const ample_room = 14.0
 
+// At this distance from other links, a diamond doesn't reach them.
+const least_room = 6.0
+
 const square_size = 48.0
 
 // The radius of the circle around a link's number. A diamond fits in that of the number 1.
@@ -35,6 +38,21 @@ pub fn place(boxes: [Rect], edges: [Edge], found: [Route], supports: [Size]) -> 
   }
 
   taken.map(area => area.center)
+}
+
+// Counts the marks that another link runs under. Takes a route, a place and a support for each
+// link.
+pub fn count_crowded(found: [Route], places: [Point], supports: [Size]) -> Int {
+  require places.size == found.size, supports.size == found.size
+
+  grid = Grid.of(found.map(route => as_drawn(route)))
+  var count = 0
+  for own, at in places {
+    reach = if supports[own] == 1 { least_room } else { radius(supports[own]) }
+    if grid.has_link_within(reach, at, own) { count += 1 }
+  }
+
+  count
 }
 
 fn as_drawn(route: Route) -> Route { Route { points: svg.along_bent_line(route.points) } }
@@ -119,4 +137,19 @@ fn Grid.room(self, at: Point, own: Size) -> F64 {
   }
 
   room
+}
+
+// Leaves out the link `own`. Unlike `room`, it sees beyond `ample_room`, as a long number needs.
+fn Grid.has_link_within(self, reach: F64, at: Point, own: Size) -> Bool {
+  (first, last) = (square_at(at - point(reach, reach)), square_at(at + point(reach, reach)))
+  for x in first.0..=last.0 {
+    for y in first.1..=last.1 {
+      nearby = @pieces.get((x, y)) else continue
+      if nearby.any(piece => piece.link != own and piece.segment.distance(at) < reach) {
+        return true
+      }
+    }
+  }
+
+  false
 }

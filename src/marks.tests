@@ -33,3 +33,24 @@ test "marks on links that run together don't hide each other, however large they
   xs = placed(List.filled(3, (level, support))).map(at => at.x).sorted_by(x => x)
   expect xs[1] - xs[0] >= least_space and xs[2] - xs[1] >= least_space
 }
+
+test "a mark is crowded if another link runs under it, wherever it is and however large" {
+  (support, reach) = each((Size(1), 6.0), (Size(2), 9.0), (Size(10), 12.0), (Size(1_000), 18.0))
+  side = each(-1.0, 1.0)
+  for x in 0..100 {
+    for (gap, expected) in [(0.0, 1), (reach - 0.5, 1), (reach + 0.5, 0)] {
+      found: List<Route> = [Route { points: level }, Route { points: upright(F64(x) + side * gap) }]
+      expect count_crowded(found, [point(F64(x), 0.0), found[1].points[1]], [support, 1])
+        == expected
+    }
+  }
+}
+
+test "a mark that lies on several other links counts once" {
+  found = [level, upright(99.0), upright(101.0)].map(points => Route { points })
+  expect count_crowded(
+    found,
+    [point(100.0, 0.0), point(99.0, 300.0), point(101.0, 400.0)],
+    [1, 1, 1],
+  ) == 3
+}

@@ -16,3 +16,8 @@ pub fn about_list(reading: Reading) -> List<Text> {
 
   messages
 }
+
+pub fn about_marks(crowded_count: Int) -> Text {
+  links = crowded_count.with_noun("link")
+  "the diamond or number of {links} lies on another link, but the table is right"
+}

@@ -25,15 +25,16 @@ def run(rows, *options):
 
 
 assert warned_count(all_linked(45, 1)) > 0
+assert run(all_linked(45, 1)).stderr == ""
 assert warned_count(all_linked(30, 1)) == 0
 
 # A number's circle is larger than a diamond, and grows with its digits.
 assert warned_count(all_linked(20, 2)) > 0
 assert warned_count(all_linked(12, 100)) > 0
 
-rows = all_linked(45, 1)
+rows = all_linked(20, 2)
 plain = run(rows)
-assert plain.stderr == "" and "990 links\n" in plain.stdout
+assert plain.stderr == "" and "190 links\n" in plain.stdout
 panels, sheet = run(rows, "--out", "maps"), run(rows[::-1], "--sheet", "all.svg")
 assert panels.stdout == sheet.stdout == plain.stdout
 assert panels.stderr == sheet.stderr != ""
