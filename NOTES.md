@@ -16,9 +16,8 @@
    that the word doesn't cover.
 2. No link is spare: without any one of them, rule 1 would break for some word.
 3. A language supports a link if one of its words covers both ends, and counts once however many
-   do. A link is marked exactly when one language supports it. I can see the mark. Each saved diamond
-   or number lies on its own link alone, or the run warns me, with the number of links whose mark
-   doesn't.
+   do. A link is marked exactly when one language supports it, and I can see the mark. Each saved
+   diamond or number lies on its own link alone, or the run warns me and says how many don't.
 4. A meaning is in the same place in every panel.
 5. A word's outline holds all of its meanings and no others.
 6. Nothing hides a meaning, and no link runs through a meaning that isn't one of its ends.

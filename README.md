@@ -80,6 +80,7 @@ Proved for any list, from its rows as they were read:
 - The words are those of the rows. Each has all the meanings of its rows and no others, and each
   language and each meaning has one number, whatever its case.
 - The same rows in any order give the same numbered list, which is all that the rest works from.
+- A meaning is noted for a warning exactly when it has several spellings, and with all of them.
 - The table and the pictures are made from that list, and from a network in which:
   - There's a path of links between any two meanings of a word, through only meanings that it covers.
   - Without any one of the links, that would be false for some word.
@@ -89,29 +90,33 @@ Proved for any list, from its rows as they were read:
   same SVG text, apart from the meanings' colors. So meanings keep their positions.
 - With `--out`, a run that succeeds has saved a panel for every language.
 - The sheet has the whole drawing of the network's panel, and of every language's.
+- A run only warns after it has saved its pictures and printed its table.
 
 Where the proofs stop:
 
 - They cover runs that finish. They don't say that the network is the smallest possible, and a
   greedy search doesn't always find that one.
-- They start after the CSV is split into cells, and their spacing, accents and invisible characters
-  are tidied. Which names differ only in case is left to the library's `unicode.name_key`.
+- They start after the CSV is split into cells, the rows with no word are skipped, and spacing,
+  accents and invisible characters are tidied. Which names differ only in case is left to the
+  library's `unicode.name_key`.
 - They say that a panel contains that SVG text, just before it's written to a file. They don't say
   that the text draws the right shape, or that nothing else in the panel moves, repeats or covers it.
 - Nothing is proved about distances on the page.
 
 Only tested:
 
-- Reading the cells.
+- Reading the cells, skipping the rows with no word, and refusing a name on several lines.
+- That each warning is printed when it's due, with the right text, whatever the order of the rows.
 - That the links are chosen in the greedy order, which is compared with a slow model.
 - That the table and the pictures show the right support, dashes, widths and marks.
 - That nothing covers a meaning, and that links go around the boxes.
-- That each diamond and number is on its own link and on no other, and that nothing hides it. A very
-  dense map has no room for that (see NOTES.md).
+- That each diamond and number is on its own link, that nothing hides it, and that the warning counts
+  those that lie on another link too.
 - That a panel outlines and lists its own language's words, and that an outline holds just its word's
   meanings.
 - That each panel is saved under its language's name, and has a place of its own on the sheet.
 - That no picture replaces the list or another picture. Each run checks that before it saves any.
 
 test/rules.py checks the table and the pictures by reading the saved SVG files, for one large list
-and for 300 tangled or crowded ones. No proved rule relies on a check at run time.
+and for 300 tangled or crowded ones, and the warning about marks for some very dense ones too. No
+proved rule relies on a check at run time.

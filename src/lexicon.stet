@@ -310,7 +310,7 @@ fn required_cell(reader: csv.Reader, header: [Text], column: Str) -> Text {
   cell
 }
 
-// Unlike `tidy`, this drops every invisible character, since a dash has no letters to shape.
+// Unlike `tidy`, this ignores every invisible character, since a dash has no letters to shape.
 fn means_no_word(cell: Str) -> Bool {
   seen = unicode.trim_where(cell, c => c.is_space() or unicode.is_default_ignorable(c))
   not seen.is_empty()

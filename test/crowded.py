@@ -38,3 +38,9 @@ assert plain.stderr == "" and "190 links\n" in plain.stdout
 panels, sheet = run(rows, "--out", "maps"), run(rows[::-1], "--sheet", "all.svg")
 assert panels.stdout == sheet.stdout == plain.stdout
 assert panels.stderr == sheet.stderr != ""
+
+# The three kinds of warning come in one order, whatever that of the rows.
+rows += ["l0,x,M1", "l0,?,m2"]
+warnings = run(rows, "--out", "maps").stderr
+assert warnings == run(rows[::-1], "--out", "maps").stderr
+assert [line.split()[2] for line in warnings.splitlines()] == ["skipped", "these", "the"], warnings
