@@ -2,24 +2,22 @@
 
 ## Open questions about the spec
 
-- **Is a row with no word skipped even if its language or a meaning runs over several lines?** Here
-  the list is refused, since a stray quote in that row may have swallowed others, and skipping it
-  would lose them too. The alternative is to skip it, as rule 9 would have it.
-- **When does a mark lie on another link?** Here, when the middle of that link's line passes under a
-  number's circle, or within 6 pixels of a diamond's center, which is as far as its corners. So a
-  line under a circle's edge counts, even if it misses the digits, and one that only grazes a mark's
-  border doesn't. The alternative is to count only the links that run through a mark's middle.
+None.
 
 ## Rules that must always hold
 
 1. I can get from any meaning of a word to any other along links, without passing through a meaning
-   that the word doesn't cover.
-2. No link is spare: without any one of them, rule 1 would break for some word.
+   that the word doesn't cover. With `--min-need`, that may take the links that were set aside, and
+   a word is listed as split exactly when the kept links don't connect it.
+2. No link of the full map is spare: without any one of them, rule 1 would break for some word. With
+   `--min-need N`, every kept link is needed by at least N languages: without it, a word of each
+   would have more patches.
 3. A language supports a link if one of its words covers both ends, and counts once however many
    do. A link is marked exactly when one language supports it, and I can see the mark. Each saved
    diamond or number lies on its own link alone, or the run warns me and says how many don't.
 4. A meaning is in the same place in every panel.
-5. A word's outline holds all of its meanings and no others.
+5. A word's outline holds all of its meanings and no others. A split word has a dotted outline for
+   each patch instead, which holds just that patch's meanings, and which no word that fits shares.
 6. Nothing hides a meaning, and no link runs through a meaning that isn't one of its ends.
 7. The order of my rows doesn't change the map.
 8. No picture replaces my list of words, or another picture of the same run, and `--out` never
@@ -27,6 +25,10 @@
 9. Adding rows with no word to a list that has words never changes its table or any picture.
 10. Only a run that succeeds gives warnings. Each is one line on standard error, and changes neither
     the exit code nor standard output. Their text and order don't depend on the order of my rows.
+11. The kept links and those set aside are together exactly the full map, which is the one that I get
+    without `--min-need`. Raising N never brings a link back.
+12. Every picture that's made with `--min-need` gives N and the number of links set aside. Without
+    the option, no table, picture or warning shows a trace of it.
 
 ## Other rules
 
@@ -62,3 +64,16 @@
   line of spaces or invisible characters has no text, and a lone carriage return breaks a line too.
 - Spaces around a `?` or a dash, and invisible characters, don't make it a word, but `? ?` is one. A
   row with no word still needs as many cells as the header, or it isn't clear which is the word.
+- A row with no word is refused, and not skipped, if its language or a meaning runs over several
+  lines, since a stray quote in it may have swallowed other rows.
+- A mark lies on another link when the middle of that link's line passes under a number's circle, or
+  within 6 pixels of a diamond's center. Only the marks and links that are drawn count.
+- While any link's need is below N, the one with the least need is set aside, and all needs are
+  counted afresh. A tie goes to the link that comes last in the full map's table.
+- Split words are listed by language and then by word, ignoring case except on a tie. A patch's
+  meanings are in alphabetical order, and patches are in the order of their first meanings.
+- Links that were set aside aren't drawn, and have no pull on the layout. Every meaning stays.
+- A split word's outlines have one color, and each bears its name. The list below the map has the
+  word once, with its patches as printed.
+- With `--min-need`, a picture's key explains dotted outlines, filled diamonds and hollow ones only
+  if that picture has some of that kind.
