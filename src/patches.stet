@@ -104,3 +104,29 @@ pub fn is_one_patch(links: Set<Link>, word: [Meaning]) -> Bool {
   patches = find(links, word)
   word.all(meaning => patches.get(meaning) == patches.get(word[0]))
 }
+
+// The meanings of one patch.
+pub type Patch = List<Meaning>
+
+// Keeps the word's order within each patch, and puts the patches in that of their first meanings.
+pub fn list(links: Set<Link>, word: [Meaning]) -> List<Patch> {
+  leaders = find(links, word)
+  word.group_by(meaning => leaders[meaning]).values()
+}
+
+// Whether the word's other links lead from one end of this link to the other. It stops at the first
+// way that it finds, so it's much quicker than `find`.
+pub fn has_detour(links: Set<Link>, word: [Meaning], link: Link) -> Bool {
+  var waiting: List<Meaning> = [link.low]
+  var unseen = word.filter(meaning => meaning != link.low and meaning != link.high)
+  while waiting.pop() is some(here) {
+    for at in reverse 0..unseen.size {
+      next = unseen[at]
+      if not links.has(Link.between(here, next)) { continue }
+      if links.has(Link.between(next, link.high)) { return true }
+      waiting.push(unseen.swap_remove(at))
+    }
+  }
+
+  false
+}

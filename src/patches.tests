@@ -17,3 +17,18 @@ test "meanings share a patch only if links join them" {
   expect patches[0] == patches[3] and patches[1] == patches[2]
   expect Set.of(patches.values()).size == 3
 }
+
+test "patches are listed in the order of their first meanings" {
+  expect list(links_of([(0, 4), (3, 4), (1, 2), (2, 6)]), [0, 1, 2, 3, 4, 5])
+    == [[0, 3, 4], [1, 2], [5]]
+}
+
+test "a detour may be long, but has to stay within the word" {
+  ring = links_of([(0, 1), (1, 2), (2, 3), (3, 4), (0, 4)])
+  expect has_detour(ring, [0, 1, 2, 3, 4], Link.between(1, 2))
+  expect not has_detour(ring, [0, 1, 2, 3], Link.between(1, 2))
+}
+
+test "a link is no detour for itself" {
+  expect not has_detour(links_of([(0, 1), (0, 2), (1, 3)]), [0, 1, 2, 3], Link.between(0, 1))
+}
