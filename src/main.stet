@@ -10,11 +10,12 @@ import ./network
 import ./panels
 import ./report
 import ./sheet
+import ./sifting { MinNeed, Sifting }
 import ./svg { Picture }
 import ./warnings
 
 // The table and the pictures are made from the list that was read, and from a network that fits it.
-claim before report.text(listed, inferred) {
+claim before report.text(listed, inferred, _) {
   (any lexicon.parse(_) returned reading { identical(reading.lexicon, listed) })
     and network.is_network_of(inferred, listed.words)
 }
@@ -41,10 +42,11 @@ data Options {
   words: cli.FileOrDash,  // a CSV or TSV file with the columns language, word and meanings
   out: cli.File?,         // save the SVG panels in this folder
   sheet: cli.File?,       // save all the panels side by side in this SVG file
+  min_need: MinNeed?,     // set aside the links that fewer than N languages need
 }
 
 Options is cli.Cli {
-  words as "WORDS", out as "-o --out FOLDER", sheet as "--sheet FILE"
+  words as "WORDS", out as "-o --out FOLDER", sheet as "--sheet FILE", min_need as "--min-need N"
 }
 
 type Failure = bad_options(Text) | bad_input(Text) | read_failed(Text) | write_failed(Text)
@@ -130,7 +132,8 @@ fn run(options: Options) {
   }
 
   inferred = network.infer(parsed.words)
-  crowded_count = write_results(options, parsed, inferred) catch e {
+  sifted = options.min_need.map(min_need => sifting.sift(parsed.words, inferred, min_need))
+  crowded_count = write_results(options, parsed, inferred, sifted) catch e {
     fail Failure.write_failed("{e}")
   }
 
@@ -140,7 +143,12 @@ fn run(options: Options) {
 
 // Returns the number of links whose saved mark lies on another link. The table comes last, so that
 // a reader that stops early doesn't cost the pictures.
-fn write_results(options: Options, parsed: Lexicon, inferred: network.Network) -> Int {
+fn write_results(
+  options: Options,
+  parsed: Lexicon,
+  inferred: network.Network,
+  sifted: Sifting?,
+) -> Int {
   var crowded_count = 0
   if options.out is not none or options.sheet is not none {
     atlas = Atlas(parsed, inferred)
@@ -149,7 +157,7 @@ fn write_results(options: Options, parsed: Lexicon, inferred: network.Network) -
     crowded_count = atlas.crowded_count
   }
 
-  io.with_stdout(add => add(report.text(parsed, inferred)))
+  io.with_stdout(add => add(report.text(parsed, inferred, sifted)))
   crowded_count
 }
 

@@ -51,7 +51,7 @@ pub fn overview(atlas: Atlas) -> Picture {
 
   top = atlas.frame.high().y
   body = svg.stack([
-    heading(map_title, report.summary(atlas.lexicon, atlas.network)),
+    heading(map_title, report.summary(atlas.lexicon, atlas.roads.size)),
     map,
     svg.stack(supports),
     note(

@@ -1,6 +1,6 @@
 fn report_for(rows: Str) -> Text {
   parsed = lexicon.parse("language,word,meanings\n{rows}").lexicon
-  text(parsed, network.infer(parsed.words))
+  text(parsed, network.infer(parsed.words), none)
 }
 
 test "a list with no shared meanings has no table" {
