@@ -2,11 +2,12 @@
 import ./geometry { Point, Rect, point }
 import ./layout
 import ./lettering
-import ./lexicon { Lexicon }
+import ./lexicon { Lexicon, Meaning }
 import ./marks
 import ./network { Network }
-import ./patches { Link }
+import ./patches { Link, Patch }
 import ./routes { Route }
+import ./sifting { Sifting }
 
 pub const name_size = 14.0
 pub const line_height = 17.0
@@ -24,12 +25,13 @@ const map_margin = 64.0
 // `mark` is the place for the link's mark or number.
 pub data Road { route: Route, mark: Point }
 
-// `names` and `boxes` have an item for each meaning, and a name is split into lines. `frame` is the
-// part of the page that the map takes: its whole width, below the heading. `crowded_count` is the
-// number of links whose mark lies on another link too.
+// `sifted` is none for the full map. `names` and `boxes` have an item for each meaning, and a name
+// is split into lines. `frame` is the part of the page that the map takes: its whole width, below
+// the heading. `crowded_count` is the number of links whose mark lies on another link too.
 pub type Atlas {
   pub readonly lexicon: Lexicon,
   pub readonly network: Network,
+  pub readonly sifted: Sifting?,
   pub readonly names: List<List<Text>>,
   pub readonly boxes: List<Rect>,
   pub readonly roads: Map<Link, Road>,
@@ -37,13 +39,21 @@ pub type Atlas {
   pub readonly crowded_count: Int,
 }
   claim @boxes.size == @lexicon.meanings.size and @names.size == @lexicon.meanings.size
-  claim every link: Link { @roads.has(link) == @network.links.has(link) }
+  claim every link: Link {
+    @roads.has(link) == (@network.links.has(link) and is_kept(@sifted, link))
+  }
 
-pub fn Atlas.new(take lexicon: Lexicon, take network: Network) -> Atlas {
+fn is_kept(sifted: Sifting?, link: Link) -> Bool {
+  sifting = sifted else return true
+  sifting.kept.has(link)
+}
+
+pub fn Atlas.new(take lexicon: Lexicon, take network: Network, take sifted: Sifting?) -> Atlas {
   claim identical(result.lexicon, old lexicon), identical(result.network, old network)
+  claim identical(result.sifted, old sifted)
 
   names = lexicon.meanings.map(name => lettering.wrap(name, name_size, max_name_width))
-  links = network.links_by_support()
+  links = network.links_by_support().filter(link => is_kept(sifted, link))
   edges = links.map(link => (link.low, link.high))
   var boxes = layout.arrange(names.map(lines => box_size(lines)), edges)
 
@@ -65,10 +75,15 @@ pub fn Atlas.new(take lexicon: Lexicon, take network: Network) -> Atlas {
     roads[link] = Road { route: found[at], mark: places[at] }
   }
 
-  Atlas { lexicon, network, names, boxes, roads, frame, crowded_count }
+  Atlas { lexicon, network, sifted, names, boxes, roads, frame, crowded_count }
 }
 
 pub fn Atlas.width(self) -> F64 { @frame.size().x }
+
+// Takes all of a word's meanings.
+pub fn Atlas.patches_of(self, word: [Meaning]) -> List<Patch> {
+  if @sifted is some(sifting) and sifting.splits.get(word) is some(found) { found } else { [word] }
+}
 
 fn box_size(lines: [Text]) -> Point {
   widest = lines.map(line => lettering.width(line, name_size)).max() else panic("no name is blank")

@@ -30,3 +30,11 @@ test "a link that others would cover from end to end still has a place of its ow
     }
   }
 }
+
+test "a link that's set aside isn't drawn, and has no pull on the layout" {
+  strong = "language,word,meanings\nA,x,a;b\nB,x,a;b\nA,y,b;c\nB,y,b;c\nA,z,d\n"
+  weak = each("a;c", "a;d", "c;d")
+  atlas = samples.atlas_for("{strong}A,w,{weak}", min_need: 2)
+  expect atlas.roads.keys() == [Link.between(0, 1), Link.between(1, 2)]
+  expect atlas.boxes == samples.atlas_for("{strong}A,w,d", min_need: 2).boxes
+}

@@ -4,7 +4,7 @@ import unicode
 import ./atlas { Atlas, line_height, page_margin }
 import ./geometry { Point, point }
 import ./lettering
-import ./regions { Region }
+import ./regions { Synonyms }
 import ./svg { number }
 
 const font_size = 13.0
@@ -17,9 +17,9 @@ pub data Legend { body: Html, bottom: F64 }
 
 data Line { text: Text, color: Text, weight: Text }
 
-pub fn draw(atlas: Atlas, regions: [Region], top: F64) -> Legend {
+pub fn draw(atlas: Atlas, groups: [Synonyms], top: F64) -> Legend {
   entries =
-    regions.sorted_by(region => unicode.name_key(region.name())).map(region => entry(atlas, region))
+    groups.sorted_by(group => unicode.name_key(group.name())).map(group => entry(atlas, group))
   var widest = min_column_width
   for line in entries.flat_map(lines => lines) {
     widest = max(widest, lettering.bold_width(line.text, font_size))
@@ -47,17 +47,16 @@ pub fn draw(atlas: Atlas, regions: [Region], top: F64) -> Legend {
   }
 }
 
-fn entry(atlas: Atlas, region: Region) -> List<Line> {
-  names = region.meanings.map(meaning => atlas.lexicon.meanings[meaning])
-  wrap(region.name()).map(text => Line { text, color: region.color, weight: "bold" })
+fn entry(atlas: Atlas, group: Synonyms) -> List<Line> {
+  names = group.patches.map(patch => patch.map(meaning => atlas.lexicon.meanings[meaning]))
+  wrap(group.name()).map(text => Line { text, color: group.color, weight: "bold" })
     + gloss(names).map(text => Line { text, color: gloss_color, weight: "normal" })
 }
 
 // Joins the meanings into lines, and splits one only if it's too long for a line of its own.
-fn gloss(meanings: [Text]) -> List<Text> {
+fn gloss(patches: [List<Text>]) -> List<Text> {
   var lines = List<Text>()
-  for at, meaning in meanings {
-    item = if at + 1 < meanings.size { "{meaning};" } else { meaning }
+  for item in punctuated(patches) {
     if edit lines.last() is some(line) and wrap("{line} {item}").size == 1 {
       line.add(" {item}")
     } else {
@@ -66,6 +65,18 @@ fn gloss(meanings: [Text]) -> List<Text> {
   }
 
   lines
+}
+
+fn punctuated(patches: [List<Text>]) -> List<Text> {
+  var items = List<Text>()
+  for place, patch in patches {
+    ending = if place + 1 < patches.size { " |" } else { "" }
+    for at, meaning in patch {
+      items.push(if at + 1 < patch.size { "{meaning};" } else { "{meaning}{ending}" })
+    }
+  }
+
+  items
 }
 
 fn wrap(text: Str) -> List<Text> { lettering.wrap(text, font_size, min_column_width - gutter) }
@@ -77,5 +88,6 @@ fn draw_line(line: Line, at: Point) -> Html {
     """
 }
 
-expect gloss(["large forest", "small forest", "wood"]) == ["large forest;", "small forest; wood"]
-expect gloss(["a bundle of sticks for the fire"]).size == 2
+expect gloss([["large forest", "small forest", "wood"]]) == ["large forest;", "small forest; wood"]
+expect gloss([["a bundle of sticks for the fire"]]).size == 2
+expect gloss([["ash", "fire"], ["log"], ["small forest"]]) == ["ash; fire | log |", "small forest"]

@@ -20,16 +20,16 @@ claim before report.text(listed, inferred, _) {
     and network.is_network_of(inferred, listed.words)
 }
 
-claim before Atlas.new(listed, inferred) {
+claim before Atlas.new(listed, inferred, _) {
   (any lexicon.parse(_) returned reading { identical(reading.lexicon, listed) })
     and network.is_network_of(inferred, listed.words)
 }
 
 // Rule 4: a run makes one layout, and every picture that it saves shows that one.
-claim before Atlas.new(_, _) { not Atlas.new called }
+claim before Atlas.new(_, _, _) { not Atlas.new called }
 
 claim before save(_, picture) {
-  any Atlas.new(_, _) returned atlas { panels.shows_map(picture.body, atlas) }
+  any Atlas.new(_, _, _) returned atlas { panels.shows_map(picture.body, atlas) }
 }
 
 claim never uses files except [files.read, io.make_folders, save]
@@ -151,7 +151,7 @@ fn write_results(
 ) -> Int {
   var crowded_count = 0
   if options.out is not none or options.sheet is not none {
-    atlas = Atlas(parsed, inferred)
+    atlas = Atlas(parsed, inferred, sifted)
     if options.out is some(folder) { save_panels(folder.path(), atlas) }
     if options.sheet is some(file) { save_sheet(file.path(), atlas) }
     crowded_count = atlas.crowded_count

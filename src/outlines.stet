@@ -20,7 +20,7 @@ pub fn Outline.encloses(self, at: Point) -> Bool {
   @outer.encloses(at) and not @holes.any(hole => hole.encloses(at))
 }
 
-// The meanings have to be connected in the atlas's network, as every word's are.
+// The meanings have to be connected by the atlas's links, as every patch's are.
 pub fn around(atlas: Atlas, meanings: [Meaning], padding: F64) -> Outline {
   require min_padding <= padding <= max_padding
 

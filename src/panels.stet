@@ -24,7 +24,7 @@ const note_size = 12.0
 // Rule 4: the drawing has each meaning's box and each link, as markup that only the atlas decides.
 pub spec fn shows_map(drawing: Html, atlas: Atlas) -> Bool {
   (every meaning in 0..atlas.boxes.size { includes(drawing, placed_meaning(atlas, meaning)) })
-    and every link in atlas.network.links { includes(drawing, link_line(atlas, link)) }
+    and every link, _ in atlas.roads { includes(drawing, link_line(atlas, link)) }
 }
 
 pub proof fn map_shows_through(whole: Html, piece: Html, atlas: Atlas) {
@@ -73,12 +73,13 @@ pub fn for_language(atlas: Atlas, language: Language) -> Picture {
   covered = Set.of(words.flat_map(word => word.meanings))
   coverage = "{covered.size} of {atlas.boxes.size.with_noun("meaning", "meanings")}"
 
-  all = regions.of(words)
+  groups = regions.group(words, meanings => atlas.patches_of(meanings))
+  all = regions.of(groups)
   traced = all.map(region => outlines.around(atlas, region.meanings, region.padding))
-  placed = tags.place(atlas, all.map(region => region.name()), traced)
+  placed = tags.place(atlas, all.map(region => region.name), traced)
   word_tags = List.filled_by(all.size, at => word_tag(placed[at], all[at].color))
   map = common_map(atlas, meaning => covered.has(meaning), word_tags)
-  glossary = legend.draw(atlas, all, atlas.frame.high().y)
+  glossary = legend.draw(atlas, groups, atlas.frame.high().y)
   top = glossary.bottom + 16.0
   body = svg.stack([
     heading(title, "{words.size.with_noun("word", "words")} for {coverage}"),
@@ -113,8 +114,20 @@ fn diamonds(atlas: Atlas, language: Language) -> Html {
 
 fn word_outline(region: Region, outline: Outline) -> Html {
   path = ([outline.outer] + outline.holes).map(ring => svg.polygon(ring.points)).join("")
+  if region.is_split {
+    return dotted_outline("word", path, region.color, region.name)
+  }
+
   """
-    <path class="word" d="{path}" fill="{region.color}" fill-opacity="0.1" fill-rule="evenodd" stroke="{region.color}" stroke-width="1.7" stroke-linejoin="round"><title>{region.name()}</title></path>
+    <path class="word" d="{path}" fill="{region.color}" fill-opacity="0.1" fill-rule="evenodd" stroke="{region.color}" stroke-width="1.7" stroke-linejoin="round"><title>{region.name}</title></path>
+
+    """
+}
+
+// Its dots are round, so that it can't be taken for a dashed link.
+fn dotted_outline(class: Str, path: Str, color: Str, title: Str) -> Html {
+  """
+    <path class="{class}" d="{path}" fill="{color}" fill-opacity="0.1" fill-rule="evenodd" stroke="{color}" stroke-width="2.2" stroke-linecap="round" stroke-dasharray="0.1 4.4"><title>{title}</title></path>
 
     """
 }

@@ -1,6 +1,8 @@
 import ./samples
 
-fn atlas_for(rows: Str) -> Atlas { samples.atlas_for("language,word,meanings\n{rows}") }
+fn atlas_for(rows: Str, min_need: Int? = none) -> Atlas {
+  samples.atlas_for("language,word,meanings\n{rows}", min_need)
+}
 
 test "the overview numbers the shared links, and marks the others" {
   file = overview(atlas_for("A,x,a;b\nA,y,a;b\nB,x,b;c\nC,x,b;c")).file()
@@ -87,4 +89,13 @@ test "a link is drawn along its route, around the boxes in its way" {
   for _, road in atlas.roads {
     expect file.contains("d=\"{svg.bent_line(road.route.points)}\"")
   }
+}
+
+test "a split word has a dotted outline and a name for each patch, and is listed once" {
+  file = for_language(atlas_for("A,x,a;b;c\nA,y,a;b\nB,z,a;b", min_need: 2), 0).file()
+  (dotted, solid) =
+    ("stroke-dasharray=\"0.1 4.4\"><title>x<", "stroke-linejoin=\"round\"><title>y<")
+  expect lines_with(file, "word").size == 3 and file.count(dotted) == 2 and file.count(solid) == 1
+  expect lines_with(file, "tag").count(line => line.contains(">x</text>")) == 2
+  expect file.count("\"bold\">x</text>") == 1 and file.contains(">a; b | c</text>")
 }

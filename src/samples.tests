@@ -1,8 +1,10 @@
 // Generates small lists of words, with few enough meanings that the words often overlap.
+import big
 import random
 import ./atlas { Atlas }
 import ./lexicon { Lexicon }
 import ./network
+import ./sifting
 
 pub fn random_list(seed: u64) -> Text {
   names = [
@@ -37,7 +39,12 @@ pub fn all_linked(meaning_count: Size) -> Text {
 
 pub fn random_lexicon(seed: u64) -> Lexicon { lexicon.parse(random_list(seed)).lexicon }
 
-pub fn atlas_for(list: Str) -> Atlas {
+pub fn atlas_for(list: Str, min_need: Int? = none) -> Atlas {
   parsed = lexicon.parse(list).lexicon
-  Atlas(parsed, network.infer(parsed.words))
+  full = network.infer(parsed.words)
+  Atlas(
+    parsed,
+    full,
+    min_need.map(need => sifting.sift(parsed.words, full, big.Integer.from_int(need))),
+  )
 }

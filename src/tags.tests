@@ -4,9 +4,10 @@ import ./samples
 const trees: Str = embed "../examples/trees.csv"
 
 fn tags_for(atlas: Atlas, language: Int) -> List<(Tag, Outline)> {
-  all = regions.of(atlas.lexicon.words.filter(word => word.language == language))
+  words = atlas.lexicon.words.filter(word => word.language == language)
+  all = regions.of(regions.group(words, meanings => atlas.patches_of(meanings)))
   traced = all.map(region => outlines.around(atlas, region.meanings, region.padding))
-  placed = place(atlas, all.map(region => region.name()), traced)
+  placed = place(atlas, all.map(region => region.name), traced)
   List.filled_by(placed.size, at => (placed[at], traced[at]))
 }
 
