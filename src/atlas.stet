@@ -6,6 +6,7 @@ import ./lexicon { Lexicon, Meaning }
 import ./marks
 import ./network { Network }
 import ./patches { Link, Patch }
+import ./report
 import ./routes { Route }
 import ./sifting { Sifting }
 
@@ -13,10 +14,12 @@ pub const name_size = 14.0
 pub const line_height = 17.0
 pub const corner_radius = 13.0
 pub const title_size = 22.0
+pub const notice_size = 13.0
 pub const page_margin = 24.0
 
 const max_name_width = 110.0
 const heading_height = 64.0
+const notice_height = 20.0
 const min_page_width = 480.0
 
 // The room for outlines and their tags, outside the outermost boxes.
@@ -58,8 +61,10 @@ pub fn Atlas.new(take lexicon: Lexicon, take network: Network, take sifted: Sift
   var boxes = layout.arrange(names.map(lines => box_size(lines)), edges)
 
   extent = Rect.around_all(boxes).grown(map_margin)
-  half = point(max(extent.half.x, least_width(lexicon) / 2.0), extent.half.y).map(it => it.ceil())
-  frame = Rect { center: half + point(0.0, heading_height), half }
+  half = point(max(extent.half.x, least_width(lexicon, sifted) / 2.0), extent.half.y)
+    .map(it => it.ceil())
+  top = if sifted is none { heading_height } else { heading_height + notice_height }
+  frame = Rect { center: half + point(0.0, top), half }
   for edit box in boxes { box.center += frame.center - extent.center }
 
   supports = links.map(link => network.candidates[link].support())
@@ -90,12 +95,13 @@ fn box_size(lines: [Text]) -> Point {
   point(max(widest + 18.0, 30.0), F64(lines.size) * line_height + 9.0)
 }
 
-// The page has to be wide enough for every language's name, and for every word.
-fn least_width(lexicon: Lexicon) -> F64 {
+// The page has to be wide enough for every language's name, for every word and for the notice.
+fn least_width(lexicon: Lexicon, sifted: Sifting?) -> F64 {
   var width = min_page_width
   for text in lexicon.languages + lexicon.words.map(word => word.form) {
     width = max(width, lettering.bold_width(text, title_size) + 2.0 * page_margin)
   }
 
-  width
+  sifting = sifted else return width
+  max(width, lettering.bold_width(report.notice(sifting), notice_size) + 2.0 * page_margin)
 }

@@ -1,6 +1,8 @@
 // Draws the panels.
 import markup
-import ./atlas { Atlas, corner_radius, line_height, name_size, page_margin, title_size }
+import ./atlas {
+  Atlas, corner_radius, line_height, name_size, notice_size, page_margin, title_size,
+}
 import ./geometry { Point, point }
 import ./legend
 import ./lexicon { Language, Meaning }
@@ -20,6 +22,7 @@ const faint_ink = "#a4aab1"
 const link_color = "#7d858e"
 const mark_color = "#c2181f"
 const note_size = 12.0
+const key_spacing = 20.0
 
 // Rule 4: the drawing has each meaning's box and each link, as markup that only the atlas decides.
 pub spec fn shows_map(drawing: Html, atlas: Atlas) -> Bool {
@@ -49,19 +52,17 @@ pub fn overview(atlas: Atlas) -> Picture {
     }
   })
 
-  top = atlas.frame.high().y
+  var symbols: List<Symbol> = [:number]
+  if explains_diamond(atlas, _ => true) { symbols.push(:any_diamond) }
+  top = atlas.frame.high().y + 8.0
   body = svg.stack([
-    heading(map_title, report.summary(atlas.lexicon, atlas.roads.size)),
+    heading(atlas, map_title, report.summary(atlas.lexicon, atlas.roads.size)),
     map,
     svg.stack(supports),
-    note(
-      point(page_margin, top + 8.0),
-      "A link's number counts the languages with a word for both of its ends.",
-    ),
-    mark_key(top + 28.0, "Only one language supports this link.", is_filled: true),
+    key(symbols, top),
   ])
 
-  Picture { title: map_title, size: point(atlas.width(), top + 28.0 + page_margin), body }
+  Picture { title: map_title, size: page_size(atlas, symbols, top), body }
 }
 
 // The same network, with one language's words outlined on it.
@@ -80,20 +81,24 @@ pub fn for_language(atlas: Atlas, language: Language) -> Picture {
   word_tags = List.filled_by(all.size, at => word_tag(placed[at], all[at].color))
   map = common_map(atlas, meaning => covered.has(meaning), word_tags)
   glossary = legend.draw(atlas, groups, atlas.frame.high().y)
+
+  var symbols = List<Symbol>()
+  if all.any(region => region.is_split) { symbols.push(:dotted_outline) }
+  if explains_diamond(atlas, only => only == language) { symbols.push(:own_diamond) }
+  if explains_diamond(atlas, only => only != language) { symbols.push(:other_diamond) }
   top = glossary.bottom + 16.0
   body = svg.stack([
-    heading(title, "{words.size.with_noun("word", "words")} for {coverage}"),
+    heading(atlas, title, "{words.size.with_noun("word", "words")} for {coverage}"),
     // The largest go first, so that they lie under the ones that they contain.
     svg.stack(List.filled_by(all.size, at => word_outline(all[at], traced[at])).reversed()),
     map,
     // The diamonds go on top, since a tag may find no place that's clear of them.
     diamonds(atlas, language),
     glossary.body,
-    mark_key(top, "Only this language supports the link.", is_filled: true),
-    mark_key(top + 20.0, "Only one other language supports the link.", is_filled: false),
+    key(symbols, top),
   ])
 
-  Picture { title, size: point(atlas.width(), top + 20.0 + page_margin), body }
+  Picture { title, size: page_size(atlas, symbols, top), body }
 }
 
 // The meanings go on top, so that not even a tag with no clear place can hide one.
@@ -140,10 +145,18 @@ fn word_tag(tag: Tag, color: Str) -> Html {
     """
 }
 
-fn heading(title: Str, subtitle: Str) -> Html {
+fn heading(atlas: Atlas, title: Str, subtitle: Str) -> Html {
   """
     <text x="{number(page_margin)}" y="40" font-size="{number(title_size)}" font-weight="bold" fill="{ink}">{title}</text>
-    {note(point(page_margin, 56.0), subtitle)}
+    {note(point(page_margin, 56.0), subtitle)}{notice(atlas)}
+    """
+}
+
+fn notice(atlas: Atlas) -> Html {
+  sifting = atlas.sifted else return ""
+  """
+    <text class="notice" x="{number(page_margin)}" y="78" font-size="{number(notice_size)}" font-weight="bold" fill="{ink}">{report.notice(sifting)}</text>
+
     """
 }
 
@@ -185,6 +198,44 @@ fn link_mark(at: Point, is_filled: Bool) -> Html {
     <path d="{diamond_path(at)}" fill="none" stroke="white" stroke-width="4"/>
     {diamond("mark", at, is_filled)}
     """
+}
+
+// What a line of the key explains.
+type Symbol = number | any_diamond | own_diamond | other_diamond | dotted_outline
+
+// The full map's key always explains its diamonds, and a sifted one's only those that it has.
+fn explains_diamond(atlas: Atlas, is_of: fn(Language) -> Bool) -> Bool {
+  atlas.sifted is none or atlas.roads.any((link, _) => {
+    atlas.network.candidates[link].only_language() is some(only) and is_of(only)
+  })
+}
+
+// `top` is the middle of the first line.
+fn key(symbols: [Symbol], top: F64) -> Html {
+  svg.stack(List.filled_by(symbols.size, at => key_line(symbols[at], top + F64(at) * key_spacing)))
+}
+
+fn page_size(atlas: Atlas, symbols: [Symbol], key_top: F64) -> Point {
+  point(atlas.width(), key_top + F64(symbols.size - 1) * key_spacing + page_margin)
+}
+
+fn key_line(symbol: Symbol, y: F64) -> Html {
+  match symbol {
+    :number => note(
+      point(page_margin, y),
+      "A link's number counts the languages with a word for both of its ends.",
+    )
+    :any_diamond => mark_key(y, "Only one language supports this link.", is_filled: true)
+    :own_diamond => mark_key(y, "Only this language supports the link.", is_filled: true)
+    :other_diamond => mark_key(y, "Only one other language supports the link.", is_filled: false)
+    :dotted_outline =>
+      outline_key(y, "A dotted outline is one patch of a word that these links leave split.")
+  }
+}
+
+fn outline_key(y: F64, text: Str) -> Html {
+  square = "M{number(page_margin - 0.7)},{number(y - 6.7)} l13.5,0 0,13.5 -13.5,0z"
+  "{dotted_outline("key", square, muted_ink, "a patch")}{note(point(page_margin + 20.0, y), text)}"
 }
 
 fn mark_key(y: F64, text: Str, is_filled: Bool) -> Html {

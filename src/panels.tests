@@ -99,3 +99,34 @@ test "a split word has a dotted outline and a name for each patch, and is listed
   expect lines_with(file, "tag").count(line => line.contains(">x</text>")) == 2
   expect file.count("\"bold\">x</text>") == 1 and file.contains(">a; b | c</text>")
 }
+
+test "every sifted picture gives the least need and the number of links set aside" {
+  (min_need, expected) = each((1, "1: 0 links"), (2, "2: 1 link"), (3, "3: 2 links"))
+  atlas = atlas_for("A,x,a;b\nB,x,a;b\nC,x,b;c", min_need)
+  file = each(overview(atlas), for_language(atlas, each(0..3))).file()
+  expect file.contains(">Drawn with --min-need {expected} set aside</text>")
+}
+
+// Says whether the key explains dotted outlines, filled diamonds and hollow ones.
+fn explained(panel: Picture) -> List<Bool> {
+  ["A dotted outline", "Only this language", "Only one other"].map(it => panel.file().contains(it))
+}
+
+test "a sifted picture's key explains only what the picture has" {
+  rows = "A,x,a;b\nB,x,a;b\nC,x,b;c"
+  (whole, strong) = (atlas_for(rows, min_need: 1), atlas_for(rows, min_need: 2))
+  expect overview(whole).file().contains("Only one language supports")
+  expect explained(for_language(whole, 0)) == [false, false, true]
+  expect explained(for_language(whole, 2)) == [false, true, false]
+
+  expect lines_with(overview(strong).file(), "key") == []
+  expect explained(for_language(strong, 0)) == [false, false, false]
+  expect explained(for_language(strong, 2)) == [true, false, false]
+}
+
+test "the full map has no notice, and its key explains diamonds even if it has none" {
+  atlas = atlas_for("A,x,a;b\nB,x,a;b")
+  expect explained(for_language(atlas, 0)) == [false, true, true]
+  expect overview(atlas).file().contains("Only one language supports")
+  expect not each(overview(atlas), for_language(atlas, 0)).file().contains("set aside")
+}

@@ -36,6 +36,11 @@ fn sifted_text(lexicon: Lexicon, network: Network, sifting: Sifting) -> Text {
   ].join("")
 }
 
+// Tells the reader of a picture that it may not be the full map.
+pub fn notice(sifting: Sifting) -> Text {
+  "Drawn with --min-need {sifting.min_need}: {sifting.set_aside.size.with_noun("link")} set aside"
+}
+
 fn heading(lexicon: Lexicon, network: Network, link_count: Size) -> Text {
   counts = summary(lexicon, link_count)
   if network.removed_count == 0 { return counts }
