@@ -9,7 +9,7 @@ SVG = "{http://www.w3.org/2000/svg}"
 # Any other, such as transform or opacity, could move or hide a shape without this reader noticing.
 KNOWN_ATTRIBUTES = set(
     """class d x y width height rx cx cy r fill fill-opacity fill-rule stroke stroke-width
-    stroke-dasharray stroke-linejoin font-size font-weight text-anchor""".split()
+    stroke-dasharray stroke-linecap stroke-linejoin font-size font-weight text-anchor""".split()
 )
 KNOWN_TAGS = {SVG + tag for tag in ("g", "path", "rect", "circle", "text", "title")}
 
@@ -114,6 +114,15 @@ def is_inked(color):
 def is_dashed(path):
     pattern = path.get("stroke-dasharray", "none")
     return pattern != "none" and all(1 <= float(length) <= 10 for length in pattern.split())
+
+
+def is_dotted(path):
+    """A border has to be either solid or a row of round dots."""
+    if path.get("stroke-dasharray") is None:
+        return False
+    (dot, gap), width = map(float, path.get("stroke-dasharray").split()), float(path.get("stroke-width"))
+    assert path.get("stroke-linecap") == "round" and dot < 1 and width < gap < 3 * width
+    return True
 
 
 class Link(NamedTuple):

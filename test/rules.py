@@ -10,7 +10,7 @@ import subprocess
 import tempfile
 import xml.etree.ElementTree as ET
 
-from drawing import SVG, Box, Panel, area_of, distance, fills, is_inked, numbers, page_of, title, trace
+from drawing import SVG, Box, Panel, area_of, distance, fills, is_dotted, is_inked, numbers, page_of, title, trace
 
 # Positions are written to a tenth of a pixel.
 ROUNDING = 0.2
@@ -18,10 +18,10 @@ ROUNDING = 0.2
 CROWDING_WARNING = r"meanings: warning: the diamond or number of ([1-9][\d,]*) links? lies on another link, but the table is right\n"
 
 
-def run(rows):
+def run(rows, *options):
     """Returns what's printed, the warnings, and the contents of each file that's saved."""
     with tempfile.TemporaryDirectory(dir=".") as folder:
-        command = [os.environ["PROGRAM"], "-", "--out", folder, "--sheet", f"{folder}/sheet.svg"]
+        command = [os.environ["PROGRAM"], "-", "--out", folder, "--sheet", f"{folder}/sheet.svg", *options]
         text = "".join(f"{row}\n" for row in ["language,word,meanings"] + rows)
         done = subprocess.run(command, input=text, encoding="utf-8", capture_output=True)
         assert done.returncode == 0, done.stderr
@@ -35,11 +35,18 @@ def run(rows):
 def check(languages):
     """Returns the panel of the common network."""
     printed, warnings, files = run(rows_of(languages))
+    overview, *_ = check_pictures(files, warnings, languages)
+    check_connections(overview, languages)
+    check_table(printed, overview, languages)
+    return overview
+
+
+def check_pictures(files, warnings, languages):
+    """Returns the panels, with the common network's first."""
     assert files.keys() == {f"{name}.svg" for name in ["network", "sheet", *languages]}
 
     overview = Panel(ET.fromstring(files["network.svg"]))
     check_network(overview, languages)
-    check_table(printed, overview, languages)
     check_nothing_is_in_the_way(overview)
     check_marks(overview, None)
     check_marks_are_apart(overview)
@@ -60,14 +67,14 @@ def check(languages):
 
     check_meanings_are_named(overview)
     check_sheet(ET.fromstring(files["sheet.svg"]), panels)
-    return overview
+    return panels
 
 
-def check_row_order(languages, rng):
+def check_row_order(languages, rng, *options):
     """Each meaning gets a row of its own, and the rows are shuffled."""
     rows = [f"{language},{form},{meaning}" for language, form, word in all_words(languages) for meaning in sorted(word)]
     rng.shuffle(rows)
-    assert run(rows) == run(rows_of(languages)), "rule 7"
+    assert run(rows, *options) == run(rows_of(languages), *options), "rule 7"
 
 
 def rows_of(languages):
@@ -78,25 +85,42 @@ def all_words(languages):
     return [(language, form, word) for language, words in languages.items() for form, word in words.items()]
 
 
+def patches_of(word, links):
+    """Each patch is sorted, and they're in the order of their first meanings."""
+    patches, left = [], set(word)
+    while left:
+        reached, waiting = set(), [min(left)]
+        while waiting:
+            at = waiting.pop()
+            reached.add(at)
+            waiting += [m for m in left - reached if frozenset((at, m)) in links]
+        patches.append(sorted(reached))
+        left -= reached
+    return patches
+
+
 def is_connected(word, links):
-    reached, waiting = set(), [min(word)]
-    while waiting:
-        at = waiting.pop()
-        reached.add(at)
-        waiting += [m for m in word - reached if frozenset((at, m)) in links]
-    return reached == word
+    return len(patches_of(word, links)) == 1
+
+
+def gloss_of(word, links):
+    return " | ".join("; ".join(patch) for patch in patches_of(word, links))
+
+
+def check_connections(panel, languages):
+    words = [word for _, _, word in all_words(languages)]
+    assert all(is_connected(word, panel.links) for word in words), "rule 1"
+    for ends in panel.links:
+        others = panel.links.keys() - {ends}
+        assert any(not is_connected(word, others) for word in words if ends <= word), f"rule 2: {ends} is spare"
 
 
 def check_network(panel, languages):
     words = all_words(languages)
     assert panel.boxes.keys() == {meaning for _, _, word in words for meaning in word}
-    assert all(is_connected(word, panel.links) for _, _, word in words), "rule 1"
     widths = []
     for ends, link in panel.links.items():
-        covering = [(language, word) for language, _, word in words if ends <= word]
-        others = panel.links.keys() - {ends}
-        assert any(not is_connected(word, others) for _, word in covering), f"rule 2: {ends} is spare"
-        supporters = {language for language, _ in covering}
+        supporters = {language for language, _, word in words if ends <= word}
         expected = f"only {min(supporters)}" if len(supporters) == 1 else f"{len(supporters)} languages"
         assert link.support == expected, f"rule 3: {ends}"
         assert link.is_dashed == (len(supporters) == 1), f"rule 3: the dashes of {ends}"
@@ -204,15 +228,20 @@ def check_warning(warnings, panel):
 
 def check_outlines(panel, words):
     paths = [(form, path) for path in panel.of_class("word") for form in title(path).split(", ")]
-    assert sorted(form for form, _ in paths) == sorted(words), panel.title
+    patches = {form: patches_of(word, panel.links) for form, word in words.items()}
+    outlined, colors = {}, {}
     for form, path in paths:
+        assert is_dotted(path) == (len(patches[form]) > 1), f"rule 5: the border of {form} in {panel.title}"
+        assert colors.setdefault(form, path.get("stroke")) == path.get("stroke"), f"the color of {form} in {panel.title}"
         assert path.get("fill-rule") == "evenodd"
         rings = trace(path.get("d"))
         extent = Box.around(point for ring in rings for point in ring)
         near = {meaning: box for meaning, box in panel.boxes.items() if box.overlaps(extent)}
         held = {meaning for meaning, box in near.items() if fills(rings, box.center())}
-        assert held == words[form], f"rule 5: {form} in {panel.title}"
+        outlined.setdefault(form, []).append(sorted(held))
         assert not any(box.is_hit_by(ring) for box in near.values() for ring in rings), f"rule 5: {form} cuts a box"
+
+    assert {form: sorted(held) for form, held in outlined.items()} == patches, f"rule 5 in {panel.title}"
 
 
 def check_outlines_are_named(panel):
@@ -230,14 +259,14 @@ def check_outlines_are_named(panel):
 
 
 def check_legend(panel, words):
-    """Each outline has an entry in its color: its name in bold, and under that its meanings."""
+    """Each word has one entry, in its outlines' color: its name in bold, and under that its patches."""
     [legend] = panel.of_class("legend")
     runs = [list(lines) for _, lines in itertools.groupby(legend, lambda line: line.get("font-weight"))]
     listed = [
-        (" ".join(line.text for line in name), name[0].get("fill"), sorted(" ".join(line.text for line in gloss).split("; ")))
+        (" ".join(line.text for line in name), name[0].get("fill"), " ".join(line.text for line in gloss))
         for name, gloss in zip(runs[::2], runs[1::2], strict=True)
     ]
-    outlined = [(title(path), path.get("stroke"), sorted(words[title(path).split(", ")[0]])) for path in panel.of_class("word")]
+    outlined = {(title(path), path.get("stroke"), gloss_of(words[title(path).split(", ")[0]], panel.links)) for path in panel.of_class("word")}
     assert sorted(listed) == sorted(outlined), f"the legend of {panel.title}"
 
     places = sorted(numbers(line, "x y") for line in legend)
