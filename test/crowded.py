@@ -14,8 +14,8 @@ def all_linked(meaning_count, language_count):
     return [f"l{language},w{a}-{b},m{a};m{b}" for a, b in pairs for language in range(language_count)]
 
 
-def warned_count(rows):
-    _, warnings, files = rules.run(rows)
+def warned_count(rows, *options):
+    _, warnings, files = rules.run(rows, *options)
     return rules.check_warning(warnings, Panel(ET.fromstring(files["network.svg"])))
 
 
@@ -31,6 +31,10 @@ assert warned_count(all_linked(30, 1)) == 0
 # A number's circle is larger than a diamond, and grows with its digits.
 assert warned_count(all_linked(20, 2)) > 0
 assert warned_count(all_linked(12, 100)) > 0
+
+# Links that are set aside have no marks, and lie under none.
+assert warned_count(all_linked(45, 1), "--min-need", "2") == 0
+assert 0 < warned_count(all_linked(20, 2) + all_linked(30, 1), "--min-need", "2") <= 190
 
 rows = all_linked(20, 2)
 plain = run(rows)

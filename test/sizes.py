@@ -1,5 +1,6 @@
 #!/usr/bin/env python3
 """Makes each part of a list huge in turn. None should take more than a few seconds."""
+import itertools
 import os
 import subprocess
 import tempfile
@@ -16,12 +17,15 @@ LISTS = {
     "many repeated rows": ["A,x,a;b"] * 200_000,
 }
 
-for name, rows in LISTS.items():
+# The second sets the one link aside.
+RUNS = [([], "1 link"), (["--min-need", "5000"], "0 links")]
+
+for (name, rows), (options, links) in itertools.product(LISTS.items(), RUNS):
     with tempfile.TemporaryDirectory(dir=".") as folder:
-        command = [os.environ["PROGRAM"], "-", "--out", folder, "--sheet", f"{folder}/sheet.svg"]
+        command = [os.environ["PROGRAM"], "-", "--out", folder, "--sheet", f"{folder}/sheet.svg", *options]
         text = "\n".join(["language,word,meanings", *rows])
         try:
             run = subprocess.run(command, input=text, encoding="utf-8", stdout=subprocess.PIPE, check=True, timeout=SECONDS)
         except subprocess.SubprocessError as error:
             raise AssertionError(f"with {name}") from error
-        assert "2 meanings, 1 link\n" in run.stdout, name
+        assert f"2 meanings, {links}\n" in run.stdout, name
