@@ -15,14 +15,17 @@ import ./svg { Picture }
 import ./warnings
 
 // The table and the pictures are made from the list that was read, and from a network that fits it.
-claim before report.text(listed, inferred, _) {
+// With --min-need, the right links of that network are set aside.
+claim before report.text(listed, inferred, sifted) {
   (any lexicon.parse(_) returned reading { identical(reading.lexicon, listed) })
     and network.is_network_of(inferred, listed.words)
+    and if sifted is some(each) { sifting.is_sifting_of(each, inferred, listed.words) }
 }
 
-claim before Atlas.new(listed, inferred, _) {
+claim before Atlas.new(listed, inferred, sifted) {
   (any lexicon.parse(_) returned reading { identical(reading.lexicon, listed) })
     and network.is_network_of(inferred, listed.words)
+    and if sifted is some(each) { sifting.is_sifting_of(each, inferred, listed.words) }
 }
 
 // Rule 4: a run makes one layout, and every picture that it saves shows that one.
@@ -124,6 +127,10 @@ fn prepare_outputs(options: Options, list: [u8], languages: [Text]) {
 }
 
 fn run(options: Options) {
+  claim before write_results(_, _, _, sifted) {
+    if sifted is some(each) { options.min_need == each.min_need } else { options.min_need is none }
+  }
+
   list = read_list(options.words)
   reading = parse_list(list)
   parsed = reading.lexicon
@@ -149,6 +156,9 @@ fn write_results(
   inferred: network.Network,
   sifted: Sifting?,
 ) -> Int {
+  claim before report.text(_, _, given) { identical(given, sifted) }
+  claim before Atlas.new(_, _, given) { identical(given, sifted) }
+
   var crowded_count = 0
   if options.out is not none or options.sheet is not none {
     atlas = Atlas(parsed, inferred, sifted)

@@ -24,6 +24,7 @@ pub spec fn is_network_of(network: Network, words: [Word]) -> Bool {
   connects_all(network.links, words)
     and (every link in network.links { is_needed(network.links, words, link) })
     and evidence.names_supporters(network.candidates, words)
+    and cites_covering_words(network.candidates, words)
 }
 
 pub fn infer(words: [Word]) -> Network {
@@ -37,8 +38,21 @@ pub fn infer(words: [Word]) -> Network {
   Network { links, candidates, removed_count: added_count - links.size }
 }
 
+pub spec fn support(network: Network, link: Link) -> Int {
+  if network.candidates.get(link) is some(evidence) { evidence.languages.size } else { 0 }
+}
+
+// The table doesn't have `a` below `b`.
+pub spec fn are_in_order(network: Network, a: Link, b: Link) -> Bool {
+  support(network, a) > support(network, b)
+    or (support(network, a) == support(network, b) and (a.low, a.high) <= (b.low, b.high))
+}
+
 pub fn Network.links_by_support(self) -> List<Link> {
   claim result.size == @links.size, every link: Link { result.has(link) == @links.has(link) }
+  claim every i in 0..result.size {
+    every j in i..result.size { are_in_order(self, result[i], result[j]) }
+  }
 
   @links.keys().sorted_by(link => (-@candidates[link].support(), link.low, link.high))
 }

@@ -45,6 +45,24 @@ pub spec fn is_connected(links: Set<Link>, word: [Meaning]) -> Bool {
   }
 }
 
+pub spec fn avoids(path: [Meaning], gone: [Link]) -> Bool {
+  every i in 1..path.size { not gone.has(Link.between(path[i - 1], path[i])) }
+}
+
+// The meanings would still be joined without the links that are gone.
+pub spec fn reaches(
+  links: Set<Link>,
+  gone: [Link],
+  word: [Meaning],
+  from: Meaning,
+  to: Meaning,
+) -> Bool {
+  opaque
+  any walk: Walk {
+    leads(links, word, walk, from, to) and avoids(walk.path, gone)
+  }
+}
+
 // For each of a word's meanings, its leader: the one that stands for its patch.
 pub type Patches = Map<Meaning, Meaning>
 
@@ -110,23 +128,52 @@ pub type Patch = List<Meaning>
 
 // Keeps the word's order within each patch, and puts the patches in that of their first meanings.
 pub fn list(links: Set<Link>, word: [Meaning]) -> List<Patch> {
+  claim (result.size > 1) == not is_connected(links, word)
+
   leaders = find(links, word)
-  word.group_by(meaning => leaders[meaning]).values()
+  groups = word.group_by(meaning => leaders[meaning])
+  prove every leader, patch in groups { word.has(patch[0]) and leaders[patch[0]] == leader }
+  prove if groups.size > 1 {
+    groups.keys()[0] != groups.keys()[1]
+      and groups.has(groups.keys()[0])
+      and groups.has(groups.keys()[1])
+  }
+
+  prove if groups.size <= 1 {
+    every meaning in word { leaders[meaning] == groups.keys()[0] }
+  }
+
+  groups.values()
 }
 
 // Whether the word's other links lead from one end of this link to the other. It stops at the first
 // way that it finds, so it's much quicker than `find`.
 pub fn has_detour(links: Set<Link>, word: [Meaning], link: Link) -> Bool {
+  proved require link.low < link.high, word.has(link.low), word.has(link.high)
+  claim result == reaches(links, [link], word, link.low, link.high)
+
+  proof path_reaches(links, [link], word, Walk { path: [link.low] })
   var waiting: List<Meaning> = [link.low]
   var unseen = word.filter(meaning => meaning != link.low and meaning != link.high)
   while waiting.pop() is some(here) {
+    invariant is_search(links, word, link, waiting, unseen)
+
     for at in reverse 0..unseen.size {
+      invariant at <= unseen.size, is_search(links, word, link, waiting + [here], unseen)
+      invariant every m in unseen[at..] { not links.has(Link.between(here, m)) }
+
       next = unseen[at]
       if not links.has(Link.between(here, next)) { continue }
-      if links.has(Link.between(next, link.high)) { return true }
+      proof link_extends(links, [link], word, link.low, here, next)
+      if links.has(Link.between(next, link.high)) {
+        proof link_extends(links, [link], word, link.low, next, link.high)
+        return true
+      }
+
       waiting.push(unseen.swap_remove(at))
     }
   }
 
+  proof search_is_complete(links, word, link, unseen)
   false
 }

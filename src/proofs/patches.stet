@@ -137,3 +137,107 @@ pub proof fn stays_joined(before: Set<Link>, after: Set<Link>, word: [Meaning]) 
     if is_joined(before, word, a, b) { is_joined(after, word, a, b) }
   }
 }
+
+proof fn path_reaches(links: Set<Link>, gone: [Link], word: [Meaning], walk: Walk) {
+  require is_path(links, word, walk.path), avoids(walk.path, gone)
+  claim reaches(links, gone, word, walk.path[0], walk.path[walk.path.size - 1])
+}
+
+proof fn link_extends(
+  links: Set<Link>,
+  gone: [Link],
+  word: [Meaning],
+  a: Meaning,
+  b: Meaning,
+  c: Meaning,
+) {
+  require reaches(links, gone, word, a, b), word.has(c)
+  require links.has(Link.between(b, c)), not gone.has(Link.between(b, c))
+  claim reaches(links, gone, word, a, c)
+
+  prove every walk: Walk {
+    if leads(links, word, walk, a, b) and avoids(walk.path, gone) {
+      reaches(links, gone, word, a, c)
+    }
+  } by {
+    path_reaches(links, gone, word, Walk { path: walk.path + [c] })
+  }
+}
+
+pub proof fn still_reaches(
+  before: Set<Link>,
+  gone_before: [Link],
+  after: Set<Link>,
+  gone_after: [Link],
+  word: [Meaning],
+  a: Meaning,
+  b: Meaning,
+) {
+  require every link in before {
+    if not gone_before.has(link) { after.has(link) and not gone_after.has(link) }
+  }
+
+  claim if reaches(before, gone_before, word, a, b) { reaches(after, gone_after, word, a, b) }
+}
+
+spec fn is_reached(word: [Meaning], link: Link, unseen: [Meaning], m: Meaning) -> Bool {
+  word.has(m) and m != link.high and not unseen.has(m)
+}
+
+// Paths lead from the link's low end to the meanings that are waiting, and no other meaning that
+// was reached has a link to one that wasn't.
+spec fn is_search(
+  links: Set<Link>,
+  word: [Meaning],
+  link: Link,
+  waiting: [Meaning],
+  unseen: [Meaning],
+) -> Bool {
+  (every m in waiting {
+    word.has(m) and m != link.high and reaches(links, [link], word, link.low, m)
+  })
+    and (every m in unseen { word.has(m) and m != link.low and m != link.high })
+    and (every m in word {
+      if is_reached(word, link, unseen, m) {
+        m == link.low or not links.has(Link.between(m, link.high))
+      }
+    })
+    and every m in word {
+      every next in unseen {
+        if is_reached(word, link, unseen, m) and links.has(Link.between(m, next)) { waiting.has(m) }
+      }
+    }
+}
+
+proof fn path_stays_reached(
+  links: Set<Link>,
+  word: [Meaning],
+  link: Link,
+  unseen: [Meaning],
+  path: [Meaning],
+  steps: Int,
+) {
+  require is_search(links, word, link, [], unseen), link.low < link.high
+  require is_path(links, word, path),
+    avoids(path, [link]),
+    path[0] == link.low,
+    0 <= steps < path.size
+  claim is_reached(word, link, unseen, path[steps])
+
+  if steps > 0 {
+    path_stays_reached(links, word, link, unseen, path, steps - 1)
+  }
+}
+
+proof fn search_is_complete(links: Set<Link>, word: [Meaning], link: Link, unseen: [Meaning]) {
+  require is_search(links, word, link, [], unseen), link.low < link.high
+  claim not reaches(links, [link], word, link.low, link.high)
+
+  prove every walk: Walk {
+    if is_path(links, word, walk.path) and avoids(walk.path, [link]) and walk.path[0] == link.low {
+      walk.path[walk.path.size - 1] != link.high
+    }
+  } by {
+    path_stays_reached(links, word, link, unseen, walk.path, walk.path.size - 1)
+  }
+}
