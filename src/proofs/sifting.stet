@@ -20,16 +20,11 @@ spec fn are_sound(
 proof fn no_larger(known: Set<Language>, needers: SpecSet<Language>) {
   require is_within(known, needers)
   claim known.size <= needers.size()
-
-  pigeonhole(known.keys(), language => language, needers.keys())
 }
 
 proof fn same_size(known: Set<Language>, needers: SpecSet<Language>) {
   require every language: Language { known.has(language) == needers.has(language) }
   claim known.size == needers.size()
-
-  no_larger(known, needers)
-  pigeonhole(needers.keys(), language => language, known.keys())
 }
 
 proof fn needs_means_no_detour(
@@ -44,7 +39,6 @@ proof fn needs_means_no_detour(
     needs(links, gone, word, link)
       == (covers(word, link) and not reaches(kept, [link], word.meanings, link.low, link.high))
   } by {
-    patches.still_reaches(links, gone + [link], kept, [link], word.meanings, link.low, link.high)
     patches.still_reaches(kept, [link], links, gone + [link], word.meanings, link.low, link.high)
   }
 }
@@ -54,20 +48,6 @@ proof fn needers_stay(links: Set<Link>, gone: [Link], words: [Word], next: Link)
   claim every link: Link, language: Language {
     if needers_of(links, gone, words, link).has(language) {
       needers_of(links, gone + [next], words, link).has(language)
-    }
-  } by {
-    prove every word in words {
-      if needs(links, gone, word, link) { needs(links, gone + [next], word, link) }
-    } by {
-      patches.still_reaches(
-        links,
-        gone + [next] + [link],
-        links,
-        gone + [link],
-        word.meanings,
-        link.low,
-        link.high,
-      )
     }
   }
 }
@@ -110,8 +90,6 @@ proof fn setting_aside_keeps_order(
   require went_in_order(network, gone, words, min_need), is_weakest(network, gone, words, link)
   require need(network.links, gone, words, link) < min_need
   claim went_in_order(network, gone + [link], words, min_need)
-
-  prove (gone + [link])[..gone.size] == gone
 }
 
 proof fn step_was_weakest(network: Network, gone: [Link], words: [Word], min_need: Int, step: Int) {
@@ -120,7 +98,6 @@ proof fn step_was_weakest(network: Network, gone: [Link], words: [Word], min_nee
 
   if step < gone.size - 1 {
     step_was_weakest(network, gone[..gone.size - 1], words, min_need, step)
-    prove gone[..gone.size - 1][..step] == gone[..step]
   }
 }
 
@@ -146,9 +123,6 @@ proof fn goes_further(
     earlier = few[..few.size - 1]
     goes_further(network, words, earlier, low, many, high)
     prove is_weakest(network, earlier, words, few[earlier.size])
-    prove if earlier.size == many.size { earlier == many }
-    prove earlier.size < many.size
     step_was_weakest(network, many, words, high, earlier.size)
-    prove many[earlier.size] == few[earlier.size]
   }
 }
