@@ -74,6 +74,8 @@ None.
   meanings are in alphabetical order, and patches are in the order of their first meanings.
 - Links that were set aside aren't drawn, and have no pull on the layout. Every meaning stays.
 - A split word's outlines have one color, and each bears its name. The list below the map has the
-  word once, with its patches as printed.
+  word once, with its patches as printed. Split words share their outlines only if they cover the
+  very same meanings, and not just because they have a patch in common.
+- N may be written as `+2` or `02`, and may be far above the number of languages.
 - With `--min-need`, a picture's key explains dotted outlines, filled diamonds and hollow ones only
   if that picture has some of that kind.

@@ -12,6 +12,7 @@ Build it with `stet build`, and then:
     tmp/main examples/trees.csv                        # prints the links
     tmp/main examples/trees.csv --out tmp/maps         # also saves network.svg, danish.svg and so on
     tmp/main examples/indefinites.csv --sheet tmp/all.svg   # also saves all the panels in one SVG
+    tmp/main examples/indefinites.csv --min-need 3     # sets weak links aside, as explained below
 
 The first prints:
 
@@ -57,6 +58,54 @@ with the meanings in their old places.
 The exit code is 1 for a mistake in the list, 2 for a wrong option or a file that can't be read, and
 3 if something can't be written. Warnings go to standard error, and only if the run succeeds.
 
+## Setting weak links aside
+
+Every chance homonym forces a link, and support may not expose it. There are two counts:
+
+- A link's *support* counts the languages with a word that covers both of its ends, even if that word
+  could get from one to the other by other links.
+- Its *need* counts only the languages with a word that would have more *patches* without it. A
+  word's patches are the groups of its meanings that links connect through only meanings that it
+  covers. A word with several is *split*.
+
+`--min-need N` takes a whole number of 1 or more. While any link's need is below N, it sets aside the
+one with the least need, or on a tie the last in the full map's table, and counts all needs afresh.
+With 1 it sets nothing aside, and just shows the needs. For examples/indefinites.csv, two rows are:
+
+    support  need  meaning            meaning
+          7     2  conditional        indirect negation
+          7     1  indirect negation  question           needed only by Italian
+
+Seven languages have a word for both *indirect negation* and *question*. But nearly all of those
+words also cover *conditional*, which is linked to both. Only Italian *nessuno* has no way around.
+So `--min-need 3` sets that link aside. The other words then all need the link from *conditional* to
+*indirect negation*, so its need rises from 2 to 7, and it stays:
+
+    8 languages, 33 words, 9 meanings, 8 links
+    1 link set aside, 1 word split
+
+    support  need  meaning          meaning
+          8     8  conditional      question
+          8     8  irrealis         question
+          8     8  irrealis         specific unknown
+          7     7  comparative      indirect negation
+          7     7  conditional      indirect negation
+          6     6  comparative      free choice
+          5     5  direct negation  indirect negation
+          5     5  specific known   specific unknown
+
+    Set aside:
+    support  meaning            meaning
+          7  indirect negation  question
+
+    Split words:
+    language  word     patches
+    Italian   nessuno  direct negation; indirect negation | question
+
+With 45,000 words and 200 meanings, the option adds about 0.2 seconds if a word has a few meanings,
+and about a second if it has eight. With 2 to 20 random meanings in every word, where the full map
+takes 10 seconds, it adds up to 5.
+
 ## Reading a panel
 
 - Each word has a colored outline with its name on it, and is listed below the map. Meanings that
@@ -68,6 +117,8 @@ The exit code is 1 for a mistake in the list, 2 for a wrong option or a file tha
   which language it is.
 - A dense map may have no room to keep each diamond or number on its own link alone. It's drawn
   anyway, and a warning says how many links' marks lie on another link. The table is still right.
+- With `--min-need`, the heading gives N and the number of links set aside, and only the kept links
+  are drawn. A split word has a dotted outline around each of its patches, all in one color.
 
 The map reads best with up to a few dozen meanings. Links for 200,000 words take about a second to
 infer, but a tangled map of 1,000 meanings takes a second or more for each panel. Very
@@ -81,13 +132,22 @@ Proved for any list, from its rows as they were read:
   language and each meaning has one number, whatever its case.
 - The same rows in any order give the same numbered list, which is all that the rest works from.
 - A meaning is noted for a warning exactly when it has several spellings, and with all of them.
-- The table and the pictures are made from that list, and from a network in which:
+- The table and the pictures are made from that list, and from a full map in which:
   - There's a path of links between any two meanings of a word, through only meanings that it covers.
   - Without any one of the links, that would be false for some word.
   - A link's supporters are exactly the languages with a word that covers both of its ends, as a
     set, so each counts once.
-- A run makes one layout. Every panel has each meaning's box and name, and each link, as the very
-  same SVG text, apart from the meanings' colors. So meanings keep their positions.
+- With `--min-need N`, they're also made from a division of that map's links, in which:
+  - Each link of the full map is either kept or set aside, and there are no others.
+  - Each link that was set aside had a need below N when it went, and the least of those left. On a
+    tie it was the last in the table.
+  - Each kept link has exactly the languages that need it in the end, and at least N of them. Here a
+    word needs a link if it covers both ends, and has no other path between them.
+  - A word counts as split exactly when the kept links don't connect it.
+  - A higher N keeps no link that a lower one sets aside.
+- A run makes one layout. Every panel has each meaning's box and name, and each link that isn't set
+  aside, as the very same SVG text, apart from the meanings' colors. So meanings keep their
+  positions.
 - With `--out`, a run that succeeds has saved a panel for every language.
 - The sheet has the whole drawing of the network's panel, and of every language's.
 - A run only warns after it has saved its pictures and printed its table.
@@ -108,15 +168,19 @@ Only tested:
 - Reading the cells, skipping the rows with no word, and refusing a name on several lines.
 - That each warning is printed when it's due, with the right text, whatever the order of the rows.
 - That the links are chosen in the greedy order, which is compared with a slow model.
-- That the table and the pictures show the right support, dashes, widths and marks.
+- That the tables and the pictures show the right support, dashes, widths and marks.
+- That the tables show the needs, the links set aside and the split words that were found, and which
+  meanings are in each patch.
+- That a picture draws no link that was set aside, gives N, and has the right key.
 - That nothing covers a meaning, and that links go around the boxes.
 - That each diamond and number is on its own link, that nothing hides it, and that the warning counts
   those that lie on another link too.
-- That a panel outlines and lists its own language's words, and that an outline holds just its word's
-  meanings.
+- That a panel outlines and lists its own language's words, and that an outline holds just the
+  meanings of its word or patch, with the right border.
 - That each panel is saved under its language's name, and has a place of its own on the sheet.
 - That no picture replaces the list or another picture. Each run checks that before it saves any.
 
 test/rules.py checks the table and the pictures by reading the saved SVG files, for one large list
-and for 300 tangled or crowded ones, and the warning about marks for some very dense ones too. No
-proved rule relies on a check at run time.
+and for 300 tangled or crowded ones, and the warning about marks for some very dense ones too.
+test/sifted.py does so for `--min-need` on 60 more, against a slow model. No proved rule relies on a
+check at run time.
