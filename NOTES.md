@@ -2,7 +2,10 @@
 
 ## Open questions about the spec
 
-None.
+- Should a link that I name with `--link` stay even if no word needs it? The ticket reads as if it
+  would, but SPEC.md and rule 2 allow no spare link, and the ticket doesn't lift that. So for now
+  it's removed, with a warning. That happens if no word covers both of its ends, or if every word
+  that does has a way around it.
 
 ## Rules that must always hold
 
@@ -29,19 +32,29 @@ None.
     without `--min-need`. Raising N never brings a link back.
 12. Every picture that's made with `--min-need` gives N and the number of links set aside. Without
     the option, no table, picture or warning shows a trace of it.
+13. A link that I name is on the full map unless that would break rule 2, and then the run warns me.
+    It never gives way to a link that I didn't name: with all of mine on the map, each of the others
+    is still needed. Naming a link adds no language and no word to any count.
+14. Only which links I name matters. The order of my `--link` options and of the two meanings in
+    each, repeats, and how I spell a meaning there change no table, picture or warning.
 
 ## Other rules
 
 - A word that's listed twice in a language is one word, with the meanings of both rows. Homonyms
   need different spellings, such as `bank 1` and `bank 2`.
-- The link that's added next is the one that joins two patches in the most words. A tie goes to the
-  link with more support, then to the one with fewer words that cover just one of its ends, and then
-  to the first meanings in the alphabet.
-- Links are tried for removal in the opposite order: least support first.
+- The links that I name go on the map first. The link that's added next is the one that joins two
+  patches in the most words. A tie goes to the link with more support, then to the one with fewer
+  words that cover just one of its ends, and then to the first meanings in the alphabet.
+- Links are tried for removal in the opposite order: least support first. Those that I named are
+  tried after all the others, and one that goes counts among those that "proved unnecessary".
+- A `--link` value is read like a cell of meanings, so a spare semicolon is ignored, and it may begin
+  with a dash. A meaning that's only in skipped rows isn't in the list.
+- A `--link` that isn't two different meanings is refused before the list is read. Otherwise one
+  message gives every meaning that wasn't found.
 - Languages and meanings that differ only in case are the same, and are shown in the spelling that
   sorts first. The spellings in skipped rows don't count.
 - The warning about skipped rows comes first, then those about merged meanings in alphabetical
-  order, and then the one about marks.
+  order, then those about named links that were removed, likewise, and then the one about marks.
 - Words that differ in case are different, since some transcriptions depend on it.
 - Invisible characters, such as direction marks, soft hyphens and zero-width spaces, are dropped.
   The joiners and selectors that shape letters are kept, unless the rest of the name is ASCII.
