@@ -1,5 +1,5 @@
-// Infers the network: adds links greedily until every word is connected, and then removes those
-// that prove unnecessary.
+// Infers the network: starts from the links that the linguist named, adds others greedily until
+// every word is connected, and then removes those that prove unnecessary.
 import ./evidence { Candidates, cites_covering_words, covers }
 import ./lexicon { Meaning, Word }
 import ./patches { Link, Patches, is_connected, is_joined }
@@ -27,14 +27,22 @@ pub spec fn is_network_of(network: Network, words: [Word]) -> Bool {
     and cites_covering_words(network.candidates, words)
 }
 
-pub fn infer(words: [Word]) -> Network {
+pub fn infer(words: [Word], named: [Link] = []) -> Network {
   claim is_network_of(result, words)
 
   candidates = evidence.gather(words)
   ranked = rank(words, candidates)
-  var links = add_greedily(words, candidates, ranked)
-  added_count = links.size
-  remove_spare(edit links, words, candidates, ranked)
+  favored = Set.of(named)
+
+  // A named link that no word covers isn't ranked. It can't be needed, so it just counts as
+  // removed.
+  first = ranked.filter(link => favored.has(link))
+  var links = add_greedily(Set.of(first), words, candidates, ranked)
+  added_count = links.union(favored).size
+
+  // The named links are tried last, so one only goes if it would otherwise break rule 2.
+  remove_spare(edit links, words, candidates, ranked.filter(link => not favored.has(link)))
+  remove_spare(edit links, words, candidates, first)
   Network { links, candidates, removed_count: added_count - links.size }
 }
 
@@ -76,13 +84,18 @@ fn rank(words: [Word], candidates: Candidates) -> List<Link> {
 // Keeps adding the link that joins two patches in the most words, and on a tie the first in
 // `ranked`. That number, a link's gain, can only fall as other links are added. So one sweep finds
 // all the links with the best gain, and skips those whose last known gain is already too low.
-fn add_greedily(words: [Word], candidates: Candidates, ranked: [Link]) -> Set<Link> {
+fn add_greedily(
+  first: Set<Link>,
+  words: [Word],
+  candidates: Candidates,
+  ranked: [Link],
+) -> Set<Link> {
   proved require cites_covering_words(candidates, words)
   proved require every link: Link { ranked.has(link) == candidates.has(link) }
   claim connects_all(result, words)
   claim every link in result { ranked.has(link) and link.low < link.high }
 
-  var links = Set<Link>()
+  var links = first
   var found = words.map(word => patches.find(links, word.meanings))
   var gains = ranked.map(link => candidates[link].words.size)
   while gains.max() is some(best) and best > 0 {

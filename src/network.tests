@@ -1,9 +1,12 @@
+import random
 import ./samples
 
 // Takes each word's language and meanings.
-fn links_for(rows: [(Size, List<Size>)]) -> List<(Size, Size)> {
+fn links_for(rows: [(Size, List<Size>)], named: [(Size, Size)] = []) -> List<(Size, Size)> {
   words = rows.map(((language, meanings)) => Word { language, form: "", meanings })
-  infer(words).links.map(link => (link.low, link.high)).sorted()
+  infer(words, named.map(((a, b)) => Link.between(a, b))).links
+    .map(link => (link.low, link.high))
+    .sorted()
 }
 
 test "words with one meaning make no links" { expect links_for([(0, [0]), (1, [1])]) == [] }
@@ -30,6 +33,26 @@ test "a link that later ones make unnecessary is removed" {
   narrow: List<(Size, List<Size>)> = [(4, [0, 2]), (4, [1, 2]), (5, [0, 3]), (5, [1, 3])]
   expect links_for(wide).has((0, 1))
   expect links_for(wide + narrow) == [(0, 2), (0, 3), (1, 2), (1, 3)]
+}
+
+test "a named link takes the place of one that fits as well, or better" {
+  expect links_for([(0, [0, 1, 2])], named: [(1, 2)]) == [(0, 1), (1, 2)]
+  rows: List<(Size, List<Size>)> = [(0, [0, 1, 2]), (1, [0, 1, 3]), (2, [0, 2]), (2, [0, 3])]
+  expect links_for(rows) == [(0, 1), (0, 2), (0, 3)]
+  expect links_for(rows, named: [(1, 2), (1, 3)]) == [(0, 2), (0, 3), (1, 2), (1, 3)]
+}
+
+test "a named link is removed if no word covers it, or if every word has a way around it" {
+  expect links_for([(0, [0, 1]), (1, [2])], named: [(1, 2)]) == [(0, 1)]
+  expect links_for([(0, [0, 1, 2]), (1, [0, 1]), (2, [1, 2])], named: [(0, 2)]) == [(0, 1), (1, 2)]
+}
+
+test "of named links that make each other spare, the one with the least support goes" {
+  expect links_for([(0, [0, 1, 2]), (1, [0, 2, 3]), (2, [1, 2, 4])], named: [
+    (0, 1),
+    (0, 2),
+    (1, 2),
+  ]) == [(0, 2), (0, 3), (1, 2), (1, 4)]
 }
 
 // The rest of this file is a slow model of the spec, which calls nothing of the program's.
@@ -66,30 +89,45 @@ fn model_rank(words: [Word], pair: (Size, Size)) -> (Int, Int, (Size, Size)) {
   (-model_support(words, pair), with_one_end, pair)
 }
 
-fn model_links(words: [Word], meaning_count: Size) -> List<(Size, Size)> {
-  var pairs = List<(Size, Size)>(), links = List<(Size, Size)>()
+fn all_pairs(meaning_count: Size) -> List<(Size, Size)> {
+  var pairs = List<(Size, Size)>()
   for a in 0..meaning_count {
     for b in a + 1..meaning_count { pairs.push((a, b)) }
   }
 
+  pairs
+}
+
+// Returns the links, and the number that were removed.
+fn model_map(
+  words: [Word],
+  pairs: [(Size, Size)],
+  named: [(Size, Size)],
+) -> (List<(Size, Size)>, Int) {
+  var links = copy named
   while not all_connected(links, words) {
     best = pairs.min_by(pair => (-model_gain(links, words, pair), model_rank(words, pair)))
     links.push(best else panic("a word in pieces has two meanings"))
   }
 
-  for link in links.sorted_by(pair => model_rank(words, pair)).reversed() {
+  added_count = links.size
+  for link in links.sorted_by(pair => (not named.has(pair), model_rank(words, pair))).reversed() {
     others = links.filter(other => other != link)
     if all_connected(others, words) { links = others }
   }
 
-  links.sorted()
+  (links.sorted(), added_count - links.size)
 }
 
 test "the links and their support match the model's" (seed: u64) {
   lexicon = samples.random_lexicon(seed)
-  network = infer(lexicon.words)
-  expect network.links.map(link => (link.low, link.high)).sorted()
-    == model_links(lexicon.words, lexicon.meanings.size)
+  pairs = all_pairs(lexicon.meanings.size)
+  var rng = random.new(~seed)
+  share = each(0.0, 0.15, 0.6)
+  named = pairs.filter(_ => rng.chance(share))
+  network = infer(lexicon.words, named.map(((a, b)) => Link.between(a, b)))
+  expect (network.links.map(link => (link.low, link.high)).sorted(), network.removed_count)
+    == model_map(lexicon.words, pairs, named)
   for link in network.links {
     expect network.candidates[link].support() == model_support(lexicon.words, (link.low, link.high))
   }
