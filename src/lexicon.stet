@@ -243,13 +243,17 @@ fn read_rows(text: Str) -> Rows {
 
     language = required_cell(reader, header, "language")
     form = required_cell(reader, header, "word")
-    names = required_cell(reader, header, "meanings").split(';').map(name => tidy(name))
-    meanings = names.filter(name => not name.is_empty())
+    meanings = split_meanings(cell_under(reader, header, "meanings"))
     if meanings.is_empty() { fail Problem.blank_cell(reader.line, "meanings") }
     rows.kept.push(Row { language, form, meanings })
   }
 
   rows
+}
+
+// The whole cell is tidied first, since that makes a semicolon of a Greek question mark.
+pub fn split_meanings(cell: Str) -> List<Text> {
+  tidy(cell).split(';').map(name => tidy(name)).filter(name => not name.is_empty())
 }
 
 // Takes the one that finds most of the columns. A guess by counting cells would be misled by the
