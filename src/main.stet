@@ -6,6 +6,7 @@ import system
 import ./atlas { Atlas }
 import ./file_names
 import ./lexicon { Lexicon, Reading }
+import ./named_links { Pair }
 import ./network
 import ./panels
 import ./report
@@ -42,14 +43,19 @@ claim before warn(_) { write_results returned _ }
 
 // Infers a network of meanings from the words that cover them in different languages.
 data Options {
-  words: cli.FileOrDash,  // a CSV or TSV file with the columns language, word and meanings
-  out: cli.File?,         // save the SVG panels in this folder
-  sheet: cli.File?,       // save all the panels side by side in this SVG file
-  min_need: MinNeed?,     // set aside the links that fewer than N languages need
+  words: cli.FileOrDash,    // a CSV or TSV file with the columns language, word and meanings
+  out: cli.File?,           // save the SVG panels in this folder
+  sheet: cli.File?,         // save all the panels side by side in this SVG file
+  link: List<cli.AnyText>,  // start from a link that you know of, such as "stick; wood"
+  min_need: MinNeed?,       // set aside the links that fewer than N languages need
 }
 
 Options is cli.Cli {
-  words as "WORDS", out as "-o --out FOLDER", sheet as "--sheet FILE", min_need as "--min-need N"
+  words as "WORDS",
+  out as "-o --out FOLDER",
+  sheet as "--sheet FILE",
+  link as "--link MEANINGS",
+  min_need as "--min-need N"
 }
 
 type Failure = bad_options(Text) | bad_input(Text) | read_failed(Text) | write_failed(Text)
@@ -131,14 +137,19 @@ fn run(options: Options) {
     if sifted is some(each) { options.min_need == each.min_need } else { options.min_need is none }
   }
 
+  pairs = options.link.map(value => Pair.parse(value.text())) catch e {
+    fail Failure.bad_options(e.message())
+  }
+
   list = read_list(options.words)
   reading = parse_list(list)
   parsed = reading.lexicon
+  named = named_links.find(pairs, parsed.meanings) catch e { fail Failure.bad_options(e.message()) }
   prepare_outputs(options, list, parsed.languages) catch io.Error(e) {
     fail Failure.write_failed("{e}")
   }
 
-  inferred = network.infer(parsed.words)
+  inferred = network.infer(parsed.words, named)
   sifted = options.min_need.map(min_need => sifting.sift(parsed.words, inferred, min_need))
   crowded_count = write_results(options, parsed, inferred, sifted) catch e {
     fail Failure.write_failed("{e}")

@@ -549,3 +549,162 @@ test "the least need may be more than 64 bits hold" with scenarios {
     expect outcome.exit_code == 0 and outcome == run_command("trees.csv --min-need 9")
   })
 }
+
+const sky = "{header}A,x,moon; month; sun\nB,y,day; sun\n"
+
+test "a named link takes the place of another, in the table and in every picture" with scenarios {
+  with_tool(() => {
+    stdout = """
+      8 languages, 37 words, 7 meanings, 6 links
+
+      support  meaning       meaning
+            5  large forest  small forest
+            5  tree          wood
+            4  firewood      wood
+            3  small forest  wood
+            2  stick         wood
+            1  fire          firewood      only Warlpiri
+
+      """
+    expect run_command("trees.csv --link 'stick; wood' --out maps --sheet maps/all.svg")
+      == CommandResult { stdout }
+    for name in "all network danish english french german hungarian russian spanish warlpiri".words() {
+      file = read_file("maps/{name}.svg") else panic("a picture wasn't saved")
+      expect file.contains("<title>stick – wood: 2 languages") and not file.contains("stick – tree")
+    }
+  })
+}
+
+test "a link that was added around the named ones may prove unnecessary" with scenarios {
+  with_tool(() => {
+    stdout = """
+      8 languages, 33 words, 9 meanings, 9 links (after removing 1 that proved unnecessary)
+
+      support  meaning            meaning
+            8  conditional        irrealis
+            8  conditional        question
+            8  irrealis           specific unknown
+            7  comparative        indirect negation
+            7  indirect negation  question
+            6  comparative        conditional
+            6  comparative        free choice
+            5  direct negation    indirect negation
+            5  specific known     specific unknown
+
+      """
+    links = "--link 'irrealis; conditional' --link 'comparative; conditional'"
+    expect run_command("- {links}", input: indefinites) == CommandResult { stdout }
+  })
+}
+
+test "a link may be named twice, and its spelling changes no name" with scenarios {
+  with_tool(() => {
+    stdout = """
+      2 languages, 2 words, 4 meanings, 3 links
+
+      support  meaning  meaning
+            1  day      sun      only B
+            1  month    moon     only A
+            1  moon     sun      only A
+
+      """
+    expect run_command("- --link ' SUN ;Moon' --link 'moon; sun'", input: sky)
+      == CommandResult { stdout }
+  })
+}
+
+test "a named link may be set aside like any other" with scenarios {
+  with_tool(() => {
+    stdout = """
+      8 languages, 37 words, 7 meanings, 4 links
+      2 links set aside, 3 words split
+
+      support  need  meaning       meaning
+            5     5  large forest  small forest
+            5     5  tree          wood
+            4     4  firewood      wood
+            3     3  small forest  wood
+
+      Set aside:
+      support  meaning  meaning
+            2  stick    wood
+            1  fire     firewood  only Warlpiri
+
+      Split words:
+      language  word    patches
+      Spanish   palo    stick | tree; wood
+      Warlpiri  warlu   fire | firewood
+      Warlpiri  watiya  stick | tree; wood
+
+      """
+    expect run_command("trees.csv --link 'wood; stick' --min-need 3") == CommandResult { stdout }
+  })
+}
+
+test "a meaning that begins with a dash may be named first" with scenarios {
+  with_tool(() => {
+    input = "{header}A,x,-er; -ness; state"
+    outcome = run_command("- --link '-ness; state'", input: input)
+    expect outcome.stdout.contains("-ness    state")
+    expect outcome == run_command("- --link 'state; -ness'", input: input)
+  })
+}
+
+fn not_a_pair(value: Str) -> CommandResult {
+  refusal(2, "--link takes two different meanings with a semicolon between them, not \"{value}\"")
+}
+
+fn not_found(quoted: Str) -> CommandResult {
+  refusal(2, "--link names what isn't a meaning in the list: {quoted}")
+}
+
+test "a link that isn't two of the list's meanings is refused, and nothing is saved"
+    with scenarios {
+  with_tool(() => {
+    (options, expected) = each(
+      ("--link 'moon; star'", not_found(`"star"`)),
+      ("--link 'moon; month; sun'", not_a_pair("moon; month; sun")),
+      ("--link 'moon; Moon'", not_a_pair("moon; Moon")),
+      ("--link 'moon; sun' --link ''", not_a_pair("")),
+      ("--link 'moon; skipped'", not_found(`"skipped"`)),
+      ("--link 'star; Sky' --link 'moon; sun' --link 'a; sun'", not_found(`"Sky", "a", "star"`)),
+    )
+    expect run_command("- --out maps --sheet all.svg {options}", input: "{sky}B,?,skipped")
+      == expected
+    expect read_file("all.svg") is none
+
+    // Not even the folder was made.
+    expect run_command("maps") == refusal(2, "\"maps\": no such file or folder")
+  })
+}
+
+test "a link that isn't two meanings is refused before the list is read" with scenarios {
+  with_tool(() => {
+    expect run_command("- --link moon", input: "a,b\n") == not_a_pair("moon")
+  })
+}
+
+test "only which links are named matters, and not how" (seed: u64) with scenarios {
+  var rng = random.new(~seed), plain = "", varied = List<Text>()
+  meanings = samples.random_lexicon(seed).meanings
+  for at, high in meanings {
+    for low in meanings[..at].filter(_ => rng.chance(0.3)) {
+      plain.add(" --link '{low};{high}'")
+      for _ in 0..rng.between(1, 2) {
+        var ends: List<Text> = [retyped(low, edit rng), retyped(unicode.upper(high), edit rng)]
+        rng.shuffle(edit ends)
+        varied.push("--link '{ends.join(";")}'")
+      }
+    }
+  }
+
+  rng.shuffle(edit varied)
+  input = samples.random_list(seed)
+  sifting = ["", "--min-need 2"][rng.below(2)]
+  with_tool(() => {
+    outcome = run_command("- --sheet a.svg {sifting}{plain}", input: input)
+    expect outcome.exit_code == 0
+    expect run_command("- --sheet b.svg {sifting} {varied.join(" ")}", input: input) == outcome
+    expect read_file("a.svg") is some(file) and read_file("b.svg") == file
+  })
+}
