@@ -156,6 +156,10 @@ fn run(options: Options) {
   }
 
   for message in warnings.about_list(reading) { warn(message) }
+  for link in named {
+    if not inferred.links.has(link) { warn(warnings.about_removed_link(parsed, link)) }
+  }
+
   if crowded_count > 0 { warn(warnings.about_marks(crowded_count)) }
 }
 

@@ -650,6 +650,51 @@ test "a meaning that begins with a dash may be named first" with scenarios {
   })
 }
 
+fn removal_warning(ends: Str) -> Text {
+  warning("--link \"{ends}\" was removed from the map, since no word needs it")
+}
+
+test "a named link that no word needs is removed, with a warning" with scenarios {
+  with_tool(() => {
+    // No word covers the first. Those that cover the second all have a way around it, by wood.
+    (value, ends) = each(("Tree;FIRE", "fire; tree"), ("tree; firewood", "firewood; tree"))
+    stdout = tree_links.replace("6 links", "6 links (after removing 1 that proved unnecessary)")
+    expect run_command("trees.csv --link '{value}' --sheet a.svg")
+      == CommandResult { stdout, stderr: removal_warning(ends) }
+    expect run_command("trees.csv --sheet b.svg").exit_code == 0
+    expect read_file("a.svg") is some(file) and read_file("b.svg") == file
+  })
+}
+
+test "removed links are warned of in order, after the list's own warnings" with scenarios {
+  with_tool(() => {
+    links = "--link 'sun; moon' --link 'month; sun' --link 'moon; month' --link 'moon; day'"
+    stdout = """
+      2 languages, 2 words, 4 meanings, 3 links (after removing 2 that proved unnecessary)
+
+      support  meaning  meaning
+            1  day      Sun      only B
+            1  month    moon     only A
+            1  month    Sun      only A
+
+      """
+    stderr = skip_warning("1 row")
+      + merge_warning(["Sun", "sun"])
+      + removal_warning("day; moon")
+      + removal_warning("moon; Sun")
+    expect run_command("- {links}", input: "{sky}B,y,Sun\nB,?,day")
+      == CommandResult { stdout, stderr }
+  })
+}
+
+test "a run that fails doesn't warn of a removed link" with scenarios {
+  with_tool(() => {
+    write_file("maps/danish.svg/kept", "")
+    expect run_command("trees.csv --link 'fire; tree' --out maps")
+      == refusal(3, "\"maps/danish.svg\": it's a folder")
+  })
+}
+
 fn not_a_pair(value: Str) -> CommandResult {
   refusal(2, "--link takes two different meanings with a semicolon between them, not \"{value}\"")
 }

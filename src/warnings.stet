@@ -1,5 +1,6 @@
 // Words the warnings about what might make a map misleading. Each is one line.
-import ./lexicon { Reading }
+import ./lexicon { Lexicon, Reading }
+import ./patches { Link }
 
 pub fn about_list(reading: Reading) -> List<Text> {
   var messages = List<Text>()
@@ -15,6 +16,11 @@ pub fn about_list(reading: Reading) -> List<Text> {
   }
 
   messages
+}
+
+pub fn about_removed_link(lexicon: Lexicon, link: Link) -> Text {
+  ends = "{lexicon.meanings[link.low]}; {lexicon.meanings[link.high]}"
+  "--link \"{ends}\" was removed from the map, since no word needs it"
 }
 
 pub fn about_marks(crowded_count: Int) -> Text {
