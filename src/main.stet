@@ -16,16 +16,23 @@ import ./svg { Picture }
 import ./warnings
 
 // The table and the pictures are made from the list that was read, and from a network that fits it.
-// With --min-need, the right links of that network are set aside.
+// It favors the links that were named. With --min-need, the right links of that network are set
+// aside.
 claim before report.text(listed, inferred, sifted) {
   (any lexicon.parse(_) returned reading { identical(reading.lexicon, listed) })
     and network.is_network_of(inferred, listed.words)
+    and (any named_links.find(_, meanings) returned named {
+      meanings == listed.meanings and network.favors(inferred.links, listed.words, named)
+    })
     and if sifted is some(each) { sifting.is_sifting_of(each, inferred, listed.words) }
 }
 
 claim before Atlas.new(listed, inferred, sifted) {
   (any lexicon.parse(_) returned reading { identical(reading.lexicon, listed) })
     and network.is_network_of(inferred, listed.words)
+    and (any named_links.find(_, meanings) returned named {
+      meanings == listed.meanings and network.favors(inferred.links, listed.words, named)
+    })
     and if sifted is some(each) { sifting.is_sifting_of(each, inferred, listed.words) }
 }
 
@@ -133,6 +140,12 @@ fn prepare_outputs(options: Options, list: [u8], languages: [Text]) {
 }
 
 fn run(options: Options) {
+  claim before named_links.find(pairs, _) {
+    pairs.size == options.link.size and every at, value in options.link {
+      Pair.parse(value.text()) returns pair and pair == pairs[at]
+    }
+  }
+
   claim before write_results(_, _, _, sifted) {
     if sifted is some(each) { options.min_need == each.min_need } else { options.min_need is none }
   }

@@ -27,22 +27,43 @@ pub spec fn is_network_of(network: Network, words: [Word]) -> Bool {
     and cites_covering_words(network.candidates, words)
 }
 
+// Rule 13: no named link gave way to another. Even with all of them on the map, some word would
+// fall apart without any one of the others.
+pub spec fn favors(links: Set<Link>, words: [Word], named: [Link]) -> Bool {
+  every link in links {
+    if not named.has(link) {
+      every kept: Set<Link> {
+        if is_drawn_from(kept, links, named) and not kept.has(link) {
+          not connects_all(kept, words)
+        }
+      }
+    }
+  }
+}
+
+pub spec fn is_drawn_from(kept: Set<Link>, links: Set<Link>, named: [Link]) -> Bool {
+  every link in kept { links.has(link) or named.has(link) }
+}
+
 pub fn infer(words: [Word], named: [Link] = []) -> Network {
-  claim is_network_of(result, words)
+  proved require every link in named { link.low < link.high }
+  claim is_network_of(result, words), favors(result.links, words, named)
 
   candidates = evidence.gather(words)
   ranked = rank(words, candidates)
-  favored = Set.of(named)
-
-  // A named link that no word covers isn't ranked. It can't be needed, so it just counts as
-  // removed.
-  first = ranked.filter(link => favored.has(link))
-  var links = add_greedily(Set.of(first), words, candidates, ranked)
-  added_count = links.union(favored).size
+  first = Set.of(named)
+  var links = add_greedily(first, words, candidates, ranked)
+  added_count = links.size
+  remove_spare(edit links, words, candidates, ranked.filter(link => not first.has(link)))
+  spec with_named = links
+  prove every link in named { with_named.has(link) }
+  prove every link in with_named { named.has(link) or is_needed(with_named, words, link) }
 
   // The named links are tried last, so one only goes if it would otherwise break rule 2.
-  remove_spare(edit links, words, candidates, ranked.filter(link => not favored.has(link)))
-  remove_spare(edit links, words, candidates, first)
+  unsupported = named.filter(link => not candidates.has(link))
+  remove_spare(edit links, words, candidates, ranked.filter(link => first.has(link)) + unsupported)
+  proof needs_stay(with_named, links, words)
+  proof needs_show_favor(with_named, links, words, named)
   Network { links, candidates, removed_count: added_count - links.size }
 }
 
@@ -92,19 +113,28 @@ fn add_greedily(
 ) -> Set<Link> {
   proved require cites_covering_words(candidates, words)
   proved require every link: Link { ranked.has(link) == candidates.has(link) }
-  claim connects_all(result, words)
-  claim every link in result { ranked.has(link) and link.low < link.high }
+  proved require every link in first { link.low < link.high }
+  claim connects_all(result, words), result.has_all(first)
+  claim every link in result {
+    (first.has(link) or ranked.has(link)) and link.low < link.high
+  }
 
   var links = first
   var found = words.map(word => patches.find(links, word.meanings))
   var gains = ranked.map(link => candidates[link].words.size)
   while gains.max() is some(best) and best > 0 {
     invariant are_sound(links, words, found), are_settled(links, words, ranked, gains)
-    invariant every link in links { ranked.has(link) and link.low < link.high }
+    invariant links.has_all(first)
+    invariant every link in links {
+      (first.has(link) or ranked.has(link)) and link.low < link.high
+    }
 
     for at, link in ranked {
       invariant are_sound(links, words, found), are_settled(links, words, ranked, gains)
-      invariant every each in links { ranked.has(each) and each.low < each.high }
+      invariant links.has_all(first)
+      invariant every each in links {
+        (first.has(each) or ranked.has(each)) and each.low < each.high
+      }
 
       if gains[at] < best { continue }
       helped = candidates[link].words.keys().filter(word => are_apart(found[word], link))
@@ -137,12 +167,17 @@ fn are_apart(found: Patches, link: Link) -> Bool { found.get(link.low) != found.
 // make another one spare.
 fn remove_spare(edit links: Set<Link>, words: [Word], candidates: Candidates, ranked: [Link]) {
   proved require cites_covering_words(candidates, words), connects_all(links, words)
-  proved require every link in links { ranked.has(link) and link.low < link.high }
-  claim connects_all(links, words)
-  claim every link in links { is_needed(links, words, link) }
+  proved require every link in links { link.low < link.high }
+  claim connects_all(links, words), (old links).has_all(links)
+  claim every link in links {
+    if ranked.has(link) { is_needed(links, words, link) }
+  }
+
+  claim every link in old links { links.has(link) or ranked.has(link) }
 
   for at, link in reverse ranked {
     invariant connects_all(links, words), (old links).has_all(links)
+    invariant every each in old links { links.has(each) or ranked.has(each) }
     invariant every each in ranked[at..] {
       if links.has(each) { is_needed(links, words, each) }
     }
@@ -156,11 +191,12 @@ fn remove_if_spare(edit links: Set<Link>, words: [Word], candidates: Candidates,
   proved require links.has(link), link.low < link.high
   claim connects_all(links, words), (old links).has_all(links)
   claim if links.has(link) { is_needed(links, words, link) }
+  claim every each in old links { links.has(each) or each == link }
 
   links.swap_remove(link)
   spec others = links
-  broken = candidates[link].words.keys()
-    .first_where(word => not patches.is_one_patch(links, words[word].meanings))
+  covering: List<Size> = if candidates.get(link) is some(found) { found.words.keys() } else { [] }
+  broken = covering.first_where(word => not patches.is_one_patch(links, words[word].meanings))
   if broken is some(word) {
     links.add(link)
     proof breaking_shows_need(links, others, words, word, link)

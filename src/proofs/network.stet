@@ -55,6 +55,23 @@ proof fn settled_links_connect(links: Set<Link>, words: [Word]) {
   }
 }
 
+proof fn needs_stay(before: Set<Link>, after: Set<Link>, words: [Word]) {
+  require before.has_all(after)
+  claim every link in after {
+    if is_needed(before, words, link) { is_needed(after, words, link) }
+  }
+}
+
+proof fn needs_show_favor(with_named: Set<Link>, links: Set<Link>, words: [Word], named: [Link]) {
+  require with_named.has_all(links), every link in named { with_named.has(link) }
+  require every link in with_named { named.has(link) or is_needed(with_named, words, link) }
+  claim favors(links, words, named)
+
+  prove every kept: Set<Link> {
+    if is_drawn_from(kept, links, named) { with_named.has_all(kept) }
+  }
+}
+
 proof fn breaking_shows_need(
   links: Set<Link>,
   others: Set<Link>,
