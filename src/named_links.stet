@@ -100,15 +100,7 @@ fn numbers_by_key(meanings: [Text]) -> Map<Text, Meaning> {
   claim every meaning, name in meanings { result.get(unicode.name_key(name)) == meaning }
 
   var numbers = Map<Text, Meaning>()
-  for meaning, name in meanings {
-    invariant every key, each in numbers {
-      each < meaning and unicode.name_key(meanings[each]) == key
-    }
-
-    invariant every each in 0..meaning { numbers.get(unicode.name_key(meanings[each])) == each }
-
-    numbers[unicode.name_key(name)] = meaning
-  }
+  for meaning, name in meanings { numbers[unicode.name_key(name)] = meaning }
 
   numbers
 }

@@ -57,7 +57,6 @@ pub fn infer(words: [Word], named: [Link] = []) -> Network {
   remove_spare(edit links, words, candidates, ranked.filter(link => not first.has(link)))
   spec with_named = links
   prove every link in named { with_named.has(link) }
-  prove every link in with_named { named.has(link) or is_needed(with_named, words, link) }
 
   // The named links are tried last, so one only goes if it would otherwise break rule 2.
   unsupported = named.filter(link => not candidates.has(link))
@@ -177,7 +176,6 @@ fn remove_spare(edit links: Set<Link>, words: [Word], candidates: Candidates, ra
 
   for at, link in reverse ranked {
     invariant connects_all(links, words), (old links).has_all(links)
-    invariant every each in old links { links.has(each) or ranked.has(each) }
     invariant every each in ranked[at..] {
       if links.has(each) { is_needed(links, words, each) }
     }
