@@ -12,6 +12,7 @@ Build it with `stet build`, and then:
     tmp/main examples/trees.csv                        # prints the links
     tmp/main examples/trees.csv --out tmp/maps         # also saves network.svg, danish.svg and so on
     tmp/main examples/indefinites.csv --sheet tmp/all.svg   # also saves all the panels in one SVG
+    tmp/main examples/trees.csv --link "stick; wood"   # starts from a link that you know of
     tmp/main examples/indefinites.csv --min-need 3     # sets weak links aside, as explained below
 
 The first prints:
@@ -57,6 +58,38 @@ with the meanings in their old places.
 
 The exit code is 1 for a mistake in the list, 2 for a wrong option or a file that can't be read, and
 3 if something can't be written. Warnings go to standard error, and only if the run succeeds.
+
+## Naming a link that you know of
+
+Several maps often fit the words equally well, and then a tie-break decides. Above, every word for
+*stick* that has another meaning covers both *tree* and *wood*, so either link would do. If you know
+from the words' history that the link is to *wood*, say so:
+
+    tmp/main examples/trees.csv --link "stick; wood"
+
+The links that you name go on the map first. The others are added around them, and removed if they
+prove unnecessary, so here *stick*–*wood* takes the place of *stick*–*tree*:
+
+    8 languages, 37 words, 7 meanings, 6 links
+
+    support  meaning       meaning
+          5  large forest  small forest
+          5  tree          wood
+          4  firewood      wood
+          3  small forest  wood
+          2  stick         wood
+          1  fire          firewood      only Warlpiri
+
+- Give `--link` once for each link. The order of the options and of the two meanings doesn't matter,
+  and nor do repeats.
+- Meanings are matched as in the list, whatever their case, spacing, invisible characters or the way
+  that an accent was typed. If the value isn't two different meanings of the list, the exit code is
+  2, and nothing is saved.
+- A named link is listed and drawn like any other, with its true support. `--min-need` starts from
+  this map, and may set it aside.
+- The map still has no spare link. If no word needs one of yours once the others are settled, it's
+  removed too, and a warning names it. That happens to `"fire; tree"`, which no word covers, and to
+  `"firewood; tree"`, since Hungarian *fa* has a way around by *wood*.
 
 ## Setting weak links aside
 
@@ -137,6 +170,12 @@ Proved for any list, from its rows as they were read:
   - Without any one of the links, that would be false for some word.
   - A link's supporters are exactly the languages with a word that covers both of its ends, as a
     set, so each counts once.
+  - No link named with `--link` gave way to one that wasn't. Even with all the named links on the
+    map, each of the others is needed by some word.
+- Given the two names in each `--link`, the named links are exactly those between such meanings,
+  whatever their case. They're found unless a name isn't in the list, and then no table or picture is
+  made. The same links in any order, either way round or repeated, give the same list of links, which
+  is all that the rest works from.
 - With `--min-need N`, they're also made from a division of that map's links, in which:
   - Each link of the full map is either kept or set aside, and there are no others.
   - Each link that was set aside had a need below N when it went, and the least of those left. On a
@@ -166,8 +205,10 @@ Where the proofs stop:
 Only tested:
 
 - Reading the cells, skipping the rows with no word, and refusing a name on several lines.
+- Splitting a `--link` value into two tidied names, and the exit code and message if it's refused.
 - That each warning is printed when it's due, with the right text, whatever the order of the rows.
-- That the links are chosen in the greedy order, which is compared with a slow model.
+- That the links are chosen in the greedy order, and which named link goes if several make each other
+  spare. Both are compared with a slow model.
 - That the tables and the pictures show the right support, dashes, widths and marks.
 - That the tables show the needs, the links set aside and the split words that were found, and which
   meanings are in each patch.
@@ -182,5 +223,5 @@ Only tested:
 
 test/rules.py checks the table and the pictures by reading the saved SVG files, for one large list
 and for 300 tangled or crowded ones, and the warning about marks for some very dense ones too.
-test/sifted.py does so for `--min-need` on 60 more, against a slow model. No proved rule relies on a
-check at run time.
+test/sifted.py does so for `--min-need` on 60 more, against a slow model, and test/named.py for
+`--link` on another 60. No proved rule relies on a check at run time.
