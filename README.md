@@ -159,37 +159,44 @@ wide words are slow too: one with 800 meanings takes 2 seconds, and one with 1,6
 
 ## What's proved and what's tested
 
-Proved for any list, from its rows as they were read:
+These are proved for any list, once its rows have been read.
 
-- The words are those of the rows. Each has all the meanings of its rows and no others, and each
-  language and each meaning has one number, whatever its case.
-- The same rows in any order give the same numbered list, which is all that the rest works from.
-- A meaning is noted for a warning exactly when it has several spellings, and with all of them.
-- The table and the pictures are made from that list, and from a full map in which:
-  - There's a path of links between any two meanings of a word, through only meanings that it covers.
-  - Without any one of the links, that would be false for some word.
-  - A link's supporters are exactly the languages with a word that covers both of its ends, as a
-    set, so each counts once.
-  - No link named with `--link` gave way to one that wasn't. Even with all the named links on the
-    map, each of the others is needed by some word.
-- Given the two names in each `--link`, the named links are exactly those between such meanings,
-  whatever their case. They're found unless a name isn't in the list, and then no table or picture is
-  made. The same links in any order, either way round or repeated, give the same list of links, which
-  is all that the rest works from.
-- With `--min-need N`, they're also made from a division of that map's links, in which:
-  - Each link of the full map is either kept or set aside, and there are no others.
-  - Each link that was set aside had a need below N when it went, and the least of those left. On a
-    tie it was the last in the table.
-  - Each kept link has exactly the languages that need it in the end, and at least N of them. Here a
-    word needs a link if it covers both ends, and has no other path between them.
-  - A word counts as split exactly when the kept links don't connect it.
-  - A higher N keeps no link that a lower one sets aside.
-- A run makes one layout. Every panel has each meaning's box and name, and each link that isn't set
-  aside, as the very same SVG text, apart from the meanings' colors. So meanings keep their
-  positions.
-- With `--out`, a run that succeeds has saved a panel for every language.
-- The sheet has the whole drawing of the network's panel, and of every language's.
-- A run only warns after it has saved its pictures and printed its table.
+The list:
+
+- Each word has all the meanings of its rows and no others. No word is lost or made up, and names
+  that differ only in case are one language or one meaning.
+- The order of the rows doesn't change the words that the map is made from.
+- Every meaning that has several spellings is found, with all of them.
+
+The full map, from which the table and the pictures are made:
+
+- There's a path of links between any two meanings of a word, through only meanings that it covers.
+- No link is spare: without any one of them, that would be false for some word.
+- A link's support counts exactly the languages with a word that covers both of its ends, each once.
+
+With `--link`:
+
+- Exactly the links that you name are looked up, whatever their order, direction, case or repeats.
+  The lookup fails only if a meaning isn't in the list, and then no table or picture is made.
+- Each link on the map that you didn't name would still be needed if all of yours were put on it.
+  That doesn't prove that yours stay. One can be removed even though another map has it and no spare
+  link, as bug 1 in REVIEWS.md shows.
+
+With `--min-need N`:
+
+- Each link of the full map is either kept or set aside, and there are no others.
+- Each link that was set aside had a need below N when it went, and the least of those left. On a tie
+  it was the last in the table.
+- Each kept link's need is counted correctly, and is at least N.
+- A word counts as split exactly when the kept links don't connect it.
+- A higher N keeps no link that a lower one sets aside.
+
+The pictures:
+
+- A run makes one layout. Every panel has each meaning, and each link that isn't set aside, in the
+  same place. Only the meanings' colors differ.
+- When panels are saved, no language is left out. A sheet has the network's panel and every
+  language's.
 
 Where the proofs stop:
 
@@ -197,16 +204,18 @@ Where the proofs stop:
   greedy search doesn't always find that one.
 - They start after the CSV is split into cells, the rows with no word are skipped, and spacing,
   accents and invisible characters are tidied. Which names differ only in case is left to the
-  library's `unicode.name_key`.
-- They say that a panel contains that SVG text, just before it's written to a file. They don't say
-  that the text draws the right shape, or that nothing else in the panel moves, repeats or covers it.
-- Nothing is proved about distances on the page.
+  library's `unicode.name_key`, which doesn't pair the Turkish *İ* with *i*, or *I* with *ı*.
+- They end before anything is printed or written. They don't say that the pictures you ask for are
+  saved at all, or that each ends up in a file of its own.
+- For a picture, they only say that it contains the same SVG text for each meaning and link. They
+  say nothing of shapes or distances, or of whether something else moves, repeats or covers it.
 
 Only tested:
 
 - Reading the cells, skipping the rows with no word, and refusing a name on several lines.
 - Splitting a `--link` value into two tidied names, and the exit code and message if it's refused.
-- That each warning is printed when it's due, with the right text, whatever the order of the rows.
+- That each warning is printed when it's due, with the right text, whatever the order of the rows,
+  and only if the run succeeds.
 - That the links are chosen in the greedy order, and which named link goes if several make each other
   spare. Both are compared with a slow model.
 - That the tables and the pictures show the right support, dashes, widths and marks.
@@ -218,8 +227,10 @@ Only tested:
   those that lie on another link too.
 - That a panel outlines and lists its own language's words, and that an outline holds just the
   meanings of its word or patch, with the right border.
-- That each panel is saved under its language's name, and has a place of its own on the sheet.
-- That no picture replaces the list or another picture. Each run checks that before it saves any.
+- That `--out` and `--sheet` save their pictures, and that each panel has its language's name and a
+  place of its own on the sheet.
+- That no picture replaces the list or another picture. Each run checks that before it saves any, but
+  misses a `--sheet` that's a symbolic link to a panel that isn't there yet (bug 2 in REVIEWS.md).
 
 test/rules.py checks the table and the pictures by reading the saved SVG files, for one large list
 and for 300 tangled or crowded ones, and the warning about marks for some very dense ones too.
