@@ -71,3 +71,78 @@ README.md or NOTES.md allows each of these, but each could hurt a user.
   and `ışık` as two meanings, with no warning, though they differ only in case.
 - **Should other signs for "no word" be skipped or warned of?** `n/a`, `−` (U+2212) and `？` are words,
   so one language's `n/a` for *tree* and for *moon* links them. A meaning `?` is a meaning too.
+
+## 2027-01-09, at ebd4787
+
+A second review of the same code, where the first didn't look. Its bugs 1 to 3 are still open, so the
+numbers go on from there.
+
+I rendered the pictures with librsvg and looked at them: both examples, crowded panels, IPA and
+several scripts. Both examples look right. I drew 35,000 random lists with wide words and tall boxes,
+with no panic or hang, and put 14,000 more through the picture checks in test/rules.py. Those found
+only the hidden names below. I also tried odd separators, line ends, option values and file names,
+links among the panels, six runs into one folder at once, full and slow outputs, 30,000 warnings and
+seven more large lists (the slowest took 14 seconds). I found no wrong link or count in a list that
+was read as meant. I used no browser, and had no fonts for Chinese, Japanese or Indic scripts.
+
+### Bugs, worst first
+
+**4. A suffix in Hebrew or Arabic letters is drawn as a prefix, and a prefix as a suffix.** In bash:
+
+    printf 'language,word,meanings\nHebrew,-\u05d9\u05dd,plural\nHebrew,\u05d4-,definite\n' |
+      tmp/main - --out maps
+
+These are the suffix *-im* and the prefix *ha-*, written as examples/indefinites.csv writes affixes.
+
+- Right answer: in maps/hebrew.svg, the hyphen of *-im* is on the right, where the word begins, and
+  that of *ha-* is on the left. The hyphen is all that says which kind of affix it is.
+- What it did: each is on the other side, on the outline and in the list below, so they read *im-*
+  and *-ha*. Persian *-hā* and Arabic *al-* do the same. Direction marks in the list don't help,
+  since they're dropped.
+
+**5. One busy meaning makes outlines merge elsewhere in the panel, so a split word looks as if it
+fits.**
+
+    { printf 'language,word,meanings\nA,fits,x;y\nB,fits,x;y\nA,split,x;y;z\n'
+      for i in $(seq 30); do echo "A,w$i,hub;m$i"; done
+    } | tmp/main - --min-need 2 --out maps
+
+- Right answer: in maps/a.svg, x and y have a solid outline for *fits* and a separate dotted one for
+  *split*. By rule 5, no word that fits shares a dotted outline. Without the 30 other words, which
+  cover neither x nor y, the two are 5 pixels apart, and there's still room for that.
+- What it did: they're half a pixel apart, and the solid line is painted over the dots. At normal
+  size, both names hang on what looks like one blue outline, and there's no warning. With 12 other
+  words the two already touch.
+
+**6. A name in wide letters loses its ends on its outline.**
+
+    printf 'language,word,meanings\nInuktitut,ᖃᐅᔨᒪᔭᑐᖃᖏᑦ,knowledge\n' | tmp/main - --out maps
+
+- Right answer: the whole word on its outline. It has 9 characters, and NOTES.md cuts a name at 24.
+- What it did: the white letters run off both ends of their colored label, onto the white page. The
+  last letter vanishes, as does most of the first and half of the last but one, with no `…`. The list
+  below the map is right. This depends on the viewer's font, which here fell back to DejaVu Sans.
+  Inuktitut ᓇᐹᖅᑐᖅ and Kazakh шымшық are clipped a little, and the ordinary Russian words that I tried
+  fit.
+
+### For the owner to decide
+
+- **Should ditto marks under `language` or `meanings` be refused?** The first review found them in
+  another column, but README.md's gap at the end of a cell lets them through here too, with exit 0 and
+  no warning. After `Danish,træ,tree; wood`, the rows `",skov,forest; grove` and `",ild,fire; light`
+  lose *skov* and its link, and give *ild* to a new language called `,skov,forest; grove`. The rows
+  `Swedish,trä,"` and `Hungarian,fa,"` lose Hungarian, and invent the meaning `Hungarian,fa,`.
+- **Should `--sheet` replace a file that isn't an SVG?** `grep -v Danish list.csv | tmp/main - --sheet
+  list.csv` replaces the list with the sheet, which NOTES.md allows. If the sheet's name is forgotten,
+  `tmp/main --sheet a.csv b.csv` destroys a.csv. Both exit 0.
+- **Should some meanings get a warning about their semicolons?** `bank (river; lake)` and `shore (sea;
+  lake)` make a meaning `lake)`, which links them, and no meaning can hold a semicolon. The other way
+  round, `树；木` with a Chinese semicolon is one meaning, as is `"tree, wood"`, so the link is lost.
+- **Should straight and curly apostrophes match?** `K'iche'` and `K’iche’` are two languages, with no
+  warning, so a link that only it supports gets support 2 and no diamond.
+- **Should a hidden name get a warning, as a crowded mark does?** NOTES.md allows it. In one list of
+  24 prepositions and 4 meanings, one name covered nearly all of another, though that was 1 list in
+  1,200. In 22 of the 14,000 lists above, a box lay over the letters of a long name.
+- **Should accented letters sort with their plain ones?** NOTES.md says "alphabetical", but they come
+  after z. So the Spanish panel of examples/trees.csv lists *árbol* after *palo*. It settles ties too:
+  one word for `écorce; fourrure; peau` links both others to *fourrure*, but with `ecorce`, to that.
