@@ -121,6 +121,36 @@ test "a sheet never replaces the list of words that came from standard input" wi
   })
 }
 
+const first_list = "{header}Danish,træ,tree; wood\nGerman,Holz,wood; firewood\n"
+
+test "a sheet never replaces another list, or one that was only partly read" with scenarios {
+  with_tool(() => {
+    write_file("a.csv", first_list)
+    write_file("b.csv", "{header}A,x,moon; month\n")
+    command = each("--sheet a.csv b.csv", "- --sheet a.csv", "b.csv --out maps --sheet a.csv")
+    expect run_command(command, input: "{header}Danish,træ,tree; wood\n")
+      == refusal(2, "--sheet would replace a file that isn't empty and doesn't begin with <svg")
+    expect read_file("a.csv") == first_list and read_file("maps/network.svg") is none
+  })
+}
+
+test "a sheet replaces an empty file, or an SVG" with scenarios {
+  with_tool(() => {
+    write_file("a.csv", first_list)
+    write_file("old.svg", each("", "<svg xmlns=\"http://www.w3.org/2000/svg\"></svg>\n"))
+    stdout = """
+      2 languages, 2 words, 3 meanings, 2 links
+
+      support  meaning   meaning
+            1  firewood  wood     only German
+            1  tree      wood     only Danish
+
+      """
+    expect run_command("a.csv --sheet old.svg") == CommandResult { stdout }
+    expect read_file("old.svg") is some(file) and file.contains("<title>Holz</title>")
+  })
+}
+
 test "a panel never replaces the list of words" with scenarios {
   with_tool(() => {
     write_file("german.svg", trees)
