@@ -37,6 +37,7 @@
     is still needed. Naming a link adds no language and no word to any count.
 14. Only which links I name matters. The order of my `--link` options and of the two meanings in
     each, repeats, and how I spell a meaning there change no table, picture or warning.
+15. No run destroys a file by `--sheet` unless it was empty or an SVG, which begins with `<svg`.
 
 ## Other rules
 
@@ -71,6 +72,9 @@
 - If a picture would break rule 8, the run is refused and no file is saved. Any file with the very
   bytes that were read counts as the list, so that holds for standard input too, unless another
   program changed the list on its way there.
+- `--sheet` is also refused, with exit code 2, if its file can't be read. `/dev/stdout`, `/dev/stderr`,
+  `/dev/fd/1` and `/dev/fd/2` count as devices, even when the shell has led them to a file.
+- A run that's refused for what it would replace may still have made the empty folder for `--out`.
 - A row that lacks its language, word or meanings is an error, unless the whole row is blank or says
   that there's no word. So is a list with no words, once such rows are skipped.
 - A line break beside a semicolon is only fine between meanings, and not in a language or a word. A

@@ -56,6 +56,9 @@ for languages, or for a difference in spacing, invisible characters or how an ac
 `--out` never removes a file. If you drop or rename a language, its old panel stays in the folder,
 with the meanings in their old places.
 
+`--sheet` only replaces a file that's empty or begins with `<svg`, as its own sheets do. For any
+other, even an SVG that an editor has begun with `<?xml`, the exit code is 2 and nothing is saved.
+
 The exit code is 1 for a mistake in the list, 2 for a wrong option or a file that can't be read, and
 3 if something can't be written. Warnings go to standard error, and only if the run succeeds.
 

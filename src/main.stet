@@ -43,6 +43,9 @@ claim before save(_, picture) {
   any Atlas.new(_, _, _) returned atlas { panels.shows_map(picture.body, atlas) }
 }
 
+// Rule 15: the sheet is only saved where it was found to destroy nothing.
+claim before save_sheet(path, _) { is_free_for_sheet(path) returned true }
+
 claim never uses files except [files.read, io.make_folders, save]
 
 // A run only warns once it has saved its pictures and printed its table.
@@ -116,6 +119,18 @@ fn holds_list(path: Path, list: [u8]) -> Bool {
   found.kind == :file and found.size == list.size and io.read(path) == list
 }
 
+// These are written to as they are, even if the shell has led them to a file.
+const output_streams: List<Text> = ["/dev/stdout", "/dev/stderr", "/dev/fd/1", "/dev/fd/2"]
+
+const svg_start = "<svg"
+
+// Whether saving there would lose nothing, or just an SVG.
+fn is_free_for_sheet(path: Path) -> Bool {
+  found = io.stat(path) else return true
+  if found.kind != :file or found.size == 0 or output_streams.has(path.display()) { return true }
+  io.open(path).read_exact(0, svg_start.size) is some(start) and start == svg_start.bytes
+}
+
 // This comes before any picture is saved, so that a refusal changes no file.
 fn prepare_outputs(options: Options, list: [u8], languages: [Text]) {
   // The sheet's path may lead through this folder, and can't be checked until it's there.
@@ -125,15 +140,29 @@ fn prepare_outputs(options: Options, list: [u8], languages: [Text]) {
     fail Failure.bad_options("--sheet would replace the list of words")
   }
 
-  folder = options.out else return
+  if options.out is some(folder) { check_panels(folder.path(), options.sheet, list, languages) }
+  if options.sheet is some(file) {
+    is_free = is_free_for_sheet(file.path()) catch e {
+      fail Failure.read_failed("--sheet would replace a file that can't be read: {e}")
+    }
+
+    if not is_free {
+      fail Failure.bad_options(
+        "--sheet would replace a file that isn't empty and doesn't begin with {svg_start}"
+      )
+    }
+  }
+}
+
+fn check_panels(folder: Path, sheet_file: cli.File?, list: [u8], languages: [Text]) {
   for name in [file_names.overview] + file_names.for_languages(languages) {
-    panel: Path = "{folder.path()}/{name}"
+    panel: Path = "{folder}/{name}"
     if holds_list(panel, list) {
       fail Failure.bad_options("--out would replace the list of words")
     }
 
     // Unlike `is_same_file`, this can compare files that don't exist yet.
-    if options.sheet is some(file) and io.is_within(file.path(), panel) {
+    if sheet_file is some(file) and io.is_within(file.path(), panel) {
       fail Failure.bad_options("--sheet would replace {name}, which --out saves")
     }
   }

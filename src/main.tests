@@ -164,6 +164,10 @@ test "a sheet never replaces a panel of the same run" with scenarios {
     expect run_command("trees.csv --out . --sheet network.svg")
       == refusal(2, "--sheet would replace network.svg, which --out saves")
     expect read_file("network.svg") is none
+
+    write_file("danish.svg", "not a picture")
+    expect run_command("trees.csv --out . --sheet danish.svg")
+      == refusal(2, "--sheet would replace danish.svg, which --out saves")
   })
 }
 

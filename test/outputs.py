@@ -44,7 +44,7 @@ def check(root, words, command, folder, sheet):
 
     # An earlier run's pictures may be replaced, even if they happen to be as long as the list.
     for earlier in ["all.svg", "maps/danish.svg"]:
-        (root / earlier).write_text("x" * len(WORDS.encode()))
+        (root / earlier).write_text("<svg".ljust(len(WORDS.encode()), "x"))
 
     wanted = [((root / folder / name).resolve(), picture) for name, picture in PANELS.items() if folder]
     wanted += [((root / sheet).resolve(), "sheet")] if sheet else []
