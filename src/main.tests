@@ -180,6 +180,43 @@ test "the order of the rows changes nothing that's printed or drawn" with scenar
   })
 }
 
+test "a list that's joined to itself gives the same map" with scenarios {
+  with_tool(() => {
+    expect run_command("- --out maps", input: trees + trees) == CommandResult { stdout: tree_links }
+    expect read_file("maps/language.svg") is none
+  })
+}
+
+test "a second header is ignored, but a word for \"word\" isn't one" with scenarios {
+  with_tool(() => {
+    input = """
+      language,word,meanings,note
+      Danish,træ,tree; wood,
+      \u{feff}Language, Word ,MEANING,source
+      English,word,meaning,
+      German,Holz,wood; firewood,
+      language,word,meanings,note
+
+      """
+    stdout = """
+      3 languages, 3 words, 4 meanings, 2 links
+
+      support  meaning   meaning
+            1  firewood  wood     only German
+            1  tree      wood     only Danish
+
+      """
+    expect run_command("- --out maps", input: input) == CommandResult { stdout }
+  })
+}
+
+test "a second header with its columns in other places is refused" with scenarios {
+  with_tool(() => {
+    expect run_command("-", input: "{header}A,x,a; b\nword,language,meanings\ny,B,b; c\nz,B,b; c\n")
+      == refusal(1, "line 3: this header's columns aren't where the first row has them")
+  })
+}
+
 test "a missing word makes no link" with scenarios {
   with_tool(() => {
     rows = """
