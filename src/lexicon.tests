@@ -183,6 +183,81 @@ test "other columns and blank rows change nothing, whatever the separator" (seed
   expect parse(text) == parse("{header}A,x,a;b\nB,y,c")
 }
 
+// Writes a file that has these columns, in one of the ways that a spreadsheet might.
+fn exported(columns: [Text], rows: [Map<Text, Text>], between: Str, edit rng: random.Rng) -> Text {
+  headings = columns.map(column => match rng.below(5) {
+    0 => unicode.upper(column)
+    1 => " {column}\u{a0}"
+    2 => "\u{200e}{column[..2]}\u{ad}{column[2..]}"
+    3 => "{column.trim_suffix("s")}"
+    else => "{column}"
+  })
+
+  quotes_all = rng.chance(0.5)
+  lines = ([headings] + rows.map(row => columns.map(column => copy row[column]))).map(cells => {
+    if not quotes_all { return written_row(cells, between) }
+    cells.map(cell => "\"{cell}\"").join(between)
+  })
+
+  ending = ["\n", "\r\n"][rng.below(2)]
+  "{["", "\u{feff}"][rng.below(2)]}{ending.repeat(rng.below(2))}{lines.join(ending)}{ending}"
+}
+
+// A row may name two of the columns, or have no word, or spell a meaning in another case.
+fn random_rows(count: Int, edit rng: random.Rng) -> List<Map<Text, Text>> {
+  List.filled_by(count, _ => Map<Text, Text>.of_pairs([
+    ("language", ["A", "B", "language"][rng.below(3)]),
+    ("word", ["x", "y", "?", "language"][rng.below(4)]),
+    ("meanings", ["a;b", "B;c", "meaning", "word;meanings"][rng.below(4)]),
+    ("note", ["", "two\nlines", "meanings"][rng.below(3)]),
+    ("source", ""),
+  ]))
+}
+
+fn random_columns(edit rng: random.Rng) -> List<Text> {
+  var chosen = columns + ["note", "source"][..rng.below(3)].map(name => "{name}")
+  rng.shuffle(edit chosen)
+  chosen
+}
+
+test "lists that are joined are read as one list with all their rows" (seed: u64) {
+  var rng = random.new(seed), joined = "", whole = "{header}"
+  between = [",", "\t", ";", "|"][rng.below(4)]
+  chosen = random_columns(edit rng)
+  for _ in 0..rng.between(2, 4) {
+    rows = random_rows(rng.below(4), edit rng)
+    for row in rows {
+      whole.add("{columns.map(column => copy row[column]).join(",")}\n")
+    }
+
+    joined.add(exported(chosen, rows, between, edit rng))
+  }
+
+  expect read_rows(joined) == read_rows(whole)
+}
+
+test "a list is never read by the columns of another that it's joined to" (seed: u64) {
+  var rng = random.new(seed)
+  between = [",", "\t", ";", "|"][rng.below(4)]
+  (own, other) = (random_columns(edit rng), random_columns(edit rng))
+  if columns.all(column => own.find(column) == other.find(column)) { return }
+
+  first = exported(own, random_rows(rng.below(4), edit rng), between, edit rng)
+  second = exported(other, random_rows(rng.below(4), edit rng), between, edit rng)
+  blank_count = second.lines().find_where(line => line.size > 3) else panic("it has a header")
+  message = {
+    _ = parse(first + second)
+    ""
+  } catch e {
+    match e {
+      Problem(problem) => problem.message()
+      csv.ParseError(problem) => "{problem}"
+    }
+  }
+
+  expect message.starts_with("line {first.count("\n") + blank_count + 1}: this header")
+}
+
 test "a list is refused if it isn't clear which cell is which" {
   expect parse("language,word,meaning,Meanings\na,b,c,d") fails csv.ParseError {
     kind: :duplicate_column,
