@@ -38,6 +38,8 @@
 14. Only which links I name matters. The order of my `--link` options and of the two meanings in
     each, repeats, and how I spell a meaning there change no table, picture or warning.
 15. No run destroys a file by `--sheet` unless it was empty or an SVG, which begins with `<svg`.
+16. Joining two lists with the same header gives the table, pictures and warnings of one list with
+    all their rows.
 
 ## Other rules
 
@@ -77,6 +79,8 @@
 - A run that's refused for what it would replace may still have made the empty folder for `--out`.
 - A row that lacks its language, word or meanings is an error, unless the whole row is blank or says
   that there's no word. So is a list with no words, once such rows are skipped.
+- A later header is refused if it names one of the three columns twice. It may have more or fewer
+  other columns than the first row, but the rows under it still need as many cells as the first row.
 - A line break beside a semicolon is only fine between meanings, and not in a language or a word. A
   line of spaces or invisible characters has no text, and a lone carriage return breaks a line too.
 - Spaces around a `?` or a dash, and invisible characters, don't make it a word, but `? ?` is one. A

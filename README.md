@@ -35,6 +35,10 @@ The lists in examples/ are simplified illustrations, not data to cite.
     Danish,træ,tree; wood
     German,Holz,wood; firewood
 
+Lists may be joined, as in `cat a.csv b.csv | tmp/main -`. A later row that names all three columns is
+a header. It's ignored if each is where the first row has it, and is a mistake otherwise. A row such
+as `English,word,meaning` is still a word.
+
 Where no word is known, write `?` or a dash. A row whose word is made only of `?`, `-`, `–` and `—`
 is skipped, even if its language or meanings are blank, and one warning counts such rows. `Ø`, `0`,
 `-to` and `?a` are words, and a blank word is a mistake.

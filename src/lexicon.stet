@@ -23,6 +23,7 @@ pub type Problem =
   | missing_column(Text)
   | blank_cell(line: Int, column: Text)
   | several_lines(line: Int, column: Text)
+  | moved_columns(line: Int)
   | no_words
 
 pub fn Problem.message(self) -> Text {
@@ -30,6 +31,7 @@ pub fn Problem.message(self) -> Text {
     :missing_column(column) => "the first row must name a column \"{column}\""
     :blank_cell(line, column) => "line {line}: nothing is given under \"{column}\""
     :several_lines(line, column) => "line {line}: the text under \"{column}\" runs over more than one line. Is there a stray quote?"
+    :moved_columns(line) => "line {line}: this header's columns aren't where the first row has them"
     :no_words => "there are no words"
   }
 }
@@ -218,7 +220,9 @@ const columns: List<Text> = ["language", "word", "meanings"]
 data Rows { kept: List<Row> = [], skipped_count: Int = 0 }
 
 fn read_rows(text: Str) -> Rows {
-  var reader = csv.reader(text, separator(text))
+  // Each of several joined lists may begin with a byte-order mark, and then a quote.
+  unmarked = text.replace("\n\u{feff}", "\n")
+  var reader = csv.reader(unmarked, separator(unmarked))
   header = read_header(edit reader)
   for column in columns {
     count = header.count(name => name == column)
@@ -230,7 +234,12 @@ fn read_rows(text: Str) -> Rows {
 
   var rows = Rows {}
   while next_filled_row(edit reader) {
-    // This comes first, since a stray quote can upset the count of cells, or be in a skipped row.
+    if is_header(reader.row) {
+      refuse_moved_columns(reader, header)
+      continue
+    }
+
+    // This comes next, since a stray quote can upset the count of cells, or be in a skipped row.
     refuse_several_lines(reader, header)
     if reader.row.size != header.size {
       fail csv.ParseError { line: reader.line, kind: :wrong_cell_count }
@@ -283,6 +292,19 @@ fn next_filled_row(edit reader: csv.Reader) -> Bool {
 fn column_name(heading: Str) -> Text {
   name = unicode.name_key(tidy(heading))
   if name == "meaning" { "meanings" } else { name }
+}
+
+// Tidying every cell would be slow, so this first looks for one with as many letters as "word".
+fn is_header(row: [Text]) -> Bool {
+  row.any(cell => cell.bytes.count(it => it.is_letter()) == 4 and column_name(cell) == "word")
+    and columns.all(column => row.any(cell => column_name(cell) == column))
+}
+
+fn refuse_moved_columns(reader: csv.Reader, header: [Text]) {
+  for at, cell in reader.row {
+    name = column_name(cell)
+    if columns.has(name) and header.find(name) != at { fail Problem.moved_columns(reader.line) }
+  }
 }
 
 // Two stray quotes make one cell of all the rows between them.

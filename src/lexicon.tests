@@ -270,6 +270,12 @@ test "a list is refused if it isn't clear which cell is which" {
   }
 }
 
+test "a second header is refused if it names a column twice" {
+  expect parse(
+    "language,word,meanings,note\nA,x,a,\nlanguage,word,meanings,Word\nB,y,b,z"
+  ) fails Problem.moved_columns(3)
+}
+
 test "a missing column is named, whatever the separator" {
   expect parse(
     "language,gloss,word\n".replace(",", each(",", "\t", ";", "|"))
