@@ -824,3 +824,30 @@ test "only which links are named matters, and not how" (seed: u64) with scenario
     expect read_file("a.svg") is some(file) and read_file("b.svg") == file
   })
 }
+
+test "a Hebrew suffix or prefix is drawn right to left, with its hyphen" with scenarios {
+  with_tool(() => {
+    input = "{header}Hebrew,-ים,plural\nHebrew,ה-,definite\nInuktitut,ᖃᐅᔨᒪᔭᑐᖃᖏᑦ,knowledge\n"
+    expect run_command("- --out maps --sheet all.svg", input: input)
+      == CommandResult { stdout: "2 languages, 3 words, 3 meanings, 0 links\n" }
+    file = read_file(each("maps/hebrew.svg", "all.svg")) else panic("a picture wasn't saved")
+    for form in ["-ים", "ה-"] {
+      // It's on its outline, and in the list below.
+      expect file.contains("\"white\">\u{202b}{form}\u{202c}</text>")
+      expect file.contains("\"bold\">\u{202b}{form}\u{202c}</text>")
+    }
+  })
+}
+
+test "the table has no direction marks" with scenarios {
+  with_tool(() => {
+    stdout = """
+      1 language, 1 word, 2 meanings, 1 link
+
+      support  meaning  meaning
+            1  -א       b        only ע!
+
+      """
+    expect run_command("- --sheet all.svg", input: "{header}ע!,x,-א;b") == CommandResult { stdout }
+  })
+}
