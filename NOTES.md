@@ -40,6 +40,8 @@
 15. No run destroys a file by `--sheet` unless it was empty or an SVG, which begins with `<svg`.
 16. Joining two lists with the same header gives the table, pictures and warnings of one list with
     all their rows.
+17. In every picture, a word, meaning or language whose first letter is written right to left runs
+    that way as a whole, with its hyphens and other signs, even beside other names.
 
 ## Other rules
 
@@ -68,6 +70,9 @@
 - A name on an outline that has no free place may cover another name, or as a last resort lie partly
   under a meaning. Diamonds are drawn over it.
 - A name on an outline is cut at 24 characters. The list below the map has it in full.
+- Rule 17 covers tooltips too, and each line of a name that's wrapped or cut. Neighboring names that
+  all run right to left follow each other that way, but in a list of meanings that has both
+  directions, a split word's patches go from left to right.
 - A panel's file is named after its language in lower case, with hyphens for spaces and punctuation.
   If that name is taken, it gets `-2`, `-3` and so on.
 - `--out` makes its folder, and replaces the files that it writes.

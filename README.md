@@ -150,6 +150,9 @@ takes 10 seconds, it adds up to 5.
 
 - Each word has a colored outline with its name on it, and is listed below the map. Meanings that
   the language has no word for are faint.
+- A name whose first letter is written right to left runs that way as a whole. So the Hebrew suffix
+  *-im* has its hyphen on the right, and the prefix *ha-* on the left. The picture's text has
+  invisible direction marks for that, and the printed table has none.
 - A link's *support* is the number of languages with a word that covers both of its ends. Thicker
   links have more, and network.svg gives the numbers.
 - A link that only one language supports is dashed and has a red diamond. The diamond is filled in

@@ -1,4 +1,5 @@
 // What all the panels share: the network, and where its parts are on the page.
+import ./direction
 import ./geometry { Point, Rect, point }
 import ./layout
 import ./lettering
@@ -55,7 +56,7 @@ pub fn Atlas.new(take lexicon: Lexicon, take network: Network, take sifted: Sift
   claim identical(result.lexicon, old lexicon), identical(result.network, old network)
   claim identical(result.sifted, old sifted)
 
-  names = lexicon.meanings.map(name => lettering.wrap(name, name_size, max_name_width))
+  names = lexicon.meanings.map(name => name_lines(name))
   links = network.links_by_support().filter(link => is_kept(sifted, link))
   edges = links.map(link => (link.low, link.high))
   var boxes = layout.arrange(names.map(lines => box_size(lines)), edges)
@@ -88,6 +89,10 @@ pub fn Atlas.width(self) -> F64 { @frame.size().x }
 // Takes all of a word's meanings.
 pub fn Atlas.patches_of(self, word: [Meaning]) -> List<Patch> {
   if @sifted is some(sifting) and sifting.splits.get(word) is some(found) { found } else { [word] }
+}
+
+fn name_lines(name: Str) -> List<Text> {
+  direction.mended(lettering.wrap(direction.marked(name), name_size, max_name_width))
 }
 
 fn box_size(lines: [Text]) -> Point {

@@ -2,6 +2,7 @@
 import markup
 import unicode
 import ./atlas { Atlas, line_height, page_margin }
+import ./direction
 import ./geometry { Point, point }
 import ./lettering
 import ./regions { Synonyms }
@@ -18,8 +19,9 @@ pub data Legend { body: Html, bottom: F64 }
 data Line { text: Text, color: Text, weight: Text }
 
 pub fn draw(atlas: Atlas, groups: [Synonyms], top: F64) -> Legend {
-  entries =
-    groups.sorted_by(group => unicode.name_key(group.name())).map(group => entry(atlas, group))
+  entries = groups
+    .sorted_by(group => unicode.name_key(group.forms.join(", ")))
+    .map(group => entry(atlas, group))
   var widest = min_column_width
   for line in entries.flat_map(lines => lines) {
     widest = max(widest, lettering.bold_width(line.text, font_size))
@@ -49,7 +51,8 @@ pub fn draw(atlas: Atlas, groups: [Synonyms], top: F64) -> Legend {
 
 fn entry(atlas: Atlas, group: Synonyms) -> List<Line> {
   names = group.patches.map(patch => patch.map(meaning => atlas.lexicon.meanings[meaning]))
-  wrap(group.name()).map(text => Line { text, color: group.color, weight: "bold" })
+  direction.mended(wrap(group.name()))
+      .map(text => Line { text, color: group.color, weight: "bold" })
     + gloss(names).map(text => Line { text, color: gloss_color, weight: "normal" })
 }
 
@@ -64,15 +67,17 @@ fn gloss(patches: [List<Text>]) -> List<Text> {
     }
   }
 
-  lines
+  direction.mended(lines)
 }
 
 fn punctuated(patches: [List<Text>]) -> List<Text> {
+  fence = direction.fence_for(patches.flat_map(patch => patch))
   var items = List<Text>()
   for place, patch in patches {
-    ending = if place + 1 < patches.size { " |" } else { "" }
+    ending = if place + 1 < patches.size { " |{fence}" } else { "" }
     for at, meaning in patch {
-      items.push(if at + 1 < patch.size { "{meaning};" } else { "{meaning}{ending}" })
+      name = direction.marked(meaning, fence)
+      items.push(if at + 1 < patch.size { "{name};" } else { "{name}{ending}" })
     }
   }
 

@@ -3,6 +3,7 @@ import markup
 import ./atlas {
   Atlas, corner_radius, line_height, name_size, notice_size, page_margin, title_size,
 }
+import ./direction
 import ./geometry { Point, point }
 import ./legend
 import ./lexicon { Language, Meaning }
@@ -69,7 +70,7 @@ pub fn overview(atlas: Atlas) -> Picture {
 pub fn for_language(atlas: Atlas, language: Language) -> Picture {
   claim shows_map(result.body, atlas)
 
-  title = atlas.lexicon.languages[language]
+  title = direction.marked(atlas.lexicon.languages[language])
   words = atlas.lexicon.words.filter(word => word.language == language)
   covered = Set.of(words.flat_map(word => word.meanings))
   coverage = "{covered.size} of {atlas.boxes.size.with_noun("meaning", "meanings")}"
@@ -173,13 +174,15 @@ fn link_line(atlas: Atlas, link: Link) -> Html {
   evidence = atlas.network.candidates[link]
   share = F64(evidence.support() - 1) / F64(atlas.lexicon.languages.size)
   (dashes, support) = match evidence.only_language() {
-    some(language) => ("5 4", "only {atlas.lexicon.languages[language]}")
+    some(language) => ("5 4", "only {direction.marked(atlas.lexicon.languages[language])}")
     none => ("none", "{evidence.support()} languages")
   }
 
-  ends = "{atlas.lexicon.meanings[link.low]} – {atlas.lexicon.meanings[link.high]}"
+  ends: List<Text> = [atlas.lexicon.meanings[link.low], atlas.lexicon.meanings[link.high]]
+  fence = direction.fence_for(ends + [support])
+  title = "{direction.joined(ends, " – ")}: {direction.marked(support, fence)}"
   """
-    <path class="link" d="{svg.bent_line(atlas.roads[link].route.points)}" fill="none" stroke="{link_color}" stroke-width="{number(1.3 + 3.0 * share.sqrt())}" stroke-dasharray="{dashes}"><title>{ends}: {support}</title></path>
+    <path class="link" d="{svg.bent_line(atlas.roads[link].route.points)}" fill="none" stroke="{link_color}" stroke-width="{number(1.3 + 3.0 * share.sqrt())}" stroke-dasharray="{dashes}"><title>{title}</title></path>
 
     """
 }
@@ -274,6 +277,6 @@ fn placed_meaning(atlas: Atlas, meaning: Meaning) -> Html {
   }
 
   """
-    <title>{atlas.lexicon.meanings[meaning]}</title><rect x="{number(box.low().x)}" y="{number(box.low().y)}" width="{number(box.size().x)}" height="{number(box.size().y)}" rx="{number(corner_radius)}" fill="white"/>{lines}
+    <title>{direction.marked(atlas.lexicon.meanings[meaning])}</title><rect x="{number(box.low().x)}" y="{number(box.low().y)}" width="{number(box.size().x)}" height="{number(box.size().y)}" rx="{number(corner_radius)}" fill="white"/>{lines}
     """
 }

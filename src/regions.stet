@@ -1,4 +1,5 @@
 // Chooses how one language's words are told apart: by color, and by how widely each is outlined.
+import ./direction
 import ./lexicon { Meaning, Word }
 import ./outlines { max_padding, min_padding }
 import ./patches { Patch }
@@ -23,7 +24,7 @@ const ring_spacing = 5.0
 // Words that cover the very same meanings are drawn as one. A word that fits has a single patch.
 pub data Synonyms { forms: List<Text>, patches: List<Patch>, color: Text }
 
-pub fn Synonyms.name(self) -> Text { @forms.join(", ") }
+pub fn Synonyms.name(self) -> Text { direction.joined(@forms, ", ") }
 
 // What one outline goes around: a word that fits, or one patch of a split word.
 pub data Region { name: Text, meanings: Patch, is_split: Bool, padding: F64, color: Text }

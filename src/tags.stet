@@ -1,6 +1,7 @@
 // Hangs each word's name on its outline, where it hides the least.
 import unicode
 import ./atlas { Atlas }
+import ./direction
 import ./geometry { Point, Rect, Segment, point }
 import ./lettering
 import ./outlines { Outline }
@@ -38,7 +39,7 @@ pub fn place(atlas: Atlas, names: [Text], outlines: [Outline]) -> List<Tag> {
 
   var texts = marks, tags = List<Tag>()
   for at, outline in outlines {
-    text = unicode.truncate(names[at], max_columns)
+    text = direction.mended([unicode.truncate(names[at], max_columns)])[0]
     half = point(max(lettering.bold_width(text, font_size) / 2.0 + 5.0, radius), radius)
 
     // Only what's near can be in the way.
