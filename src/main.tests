@@ -721,6 +721,49 @@ test "a meaning that begins with a dash may be named first" with scenarios {
   })
 }
 
+test "naming a link that's on the map doesn't take it off" with scenarios {
+  with_tool(() => {
+    rows = "A,w1,b; d; f\nB,w2,b; c; e\nB,w3,b; e; f\nC,w4,c; d; e; f\nD,w5,c; f\nB,w6,a; b; c; d\n"
+    stdout = """
+      4 languages, 6 words, 6 meanings, 8 links
+
+      support  meaning  meaning
+            2  b        d
+            2  c        d
+            2  c        e
+            2  c        f
+            2  d        f
+            2  e        f
+            1  a        d        only B
+            1  b        e        only B
+
+      """
+    expect run_command("- --link 'e; f' --sheet a.svg", input: header + rows)
+      == CommandResult { stdout }
+    expect run_command("- --sheet b.svg", input: header + rows) == CommandResult { stdout }
+    expect read_file("a.svg") is some(file) and read_file("b.svg") == file
+  })
+}
+
+test "naming a link that's on the map changes no other" with scenarios {
+  with_tool(() => {
+    input = "{header}A,x,b; d; e\nB,x,a; b; c; e\nC,x,a; b; c; d\nD,x,a; d; e\n"
+    stdout = """
+      4 languages, 4 words, 5 meanings, 5 links (after removing 1 that proved unnecessary)
+      0 links set aside, 0 words split
+
+      support  need  meaning  meaning
+            2     2  a        c
+            2     2  a        d
+            2     2  a        e
+            2     2  b        d
+            2     2  b        e
+
+      """
+    expect run_command("- --link 'e; b' --min-need 1", input: input) == CommandResult { stdout }
+  })
+}
+
 fn removal_warning(ends: Str) -> Text {
   warning("--link \"{ends}\" was removed from the map, since no word needs it")
 }
@@ -734,6 +777,26 @@ test "a named link that no word needs is removed, with a warning" with scenarios
       == CommandResult { stdout, stderr: removal_warning(ends) }
     expect run_command("trees.csv --sheet b.svg").exit_code == 0
     expect read_file("a.svg") is some(file) and read_file("b.svg") == file
+  })
+}
+
+test "a named link may be removed even though some other map has it" with scenarios {
+  with_tool(() => {
+    input = "{header}A,p,a;c;e\nA,q,a;d;e\nB,r,a;b\nB,s,a;b;c;d\nC,t,b;c;d;e\n"
+    stdout = """
+      3 languages, 5 words, 5 meanings, 6 links (after removing 1 that proved unnecessary)
+
+      support  meaning  meaning
+            2  a        c
+            2  b        c
+            2  b        d
+            2  d        e
+            1  a        b        only B
+            1  a        e        only A
+
+      """
+    expect run_command("- --link 'b; e'", input: input)
+      == CommandResult { stdout, stderr: removal_warning("b; e") }
   })
 }
 
