@@ -45,6 +45,14 @@ pub spec fn is_drawn_from(kept: Set<Link>, links: Set<Link>, named: [Link]) -> B
   every link in kept { links.has(link) or named.has(link) }
 }
 
+// Rule 18: naming only links that the map has anyway changes nothing.
+pub proof fn confirming_changes_nothing(words: [Word], named: [Link]) {
+  require every link in named { link.low < link.high }
+  claim if every link in named { infer(words, []).links.has(link) } {
+    identical(infer(words, named), infer(words, []))
+  }
+}
+
 pub fn infer(words: [Word], named: [Link] = []) -> Network {
   proved require every link in named { link.low < link.high }
   claim is_network_of(result, words), favors(result.links, words, named)

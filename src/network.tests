@@ -104,6 +104,15 @@ fn model_map(
   pairs: [(Size, Size)],
   named: [(Size, Size)],
 ) -> (List<(Size, Size)>, Int) {
+  without = model_map_from(words, pairs, [])
+  if named.all(link => without.0.has(link)) { without } else { model_map_from(words, pairs, named) }
+}
+
+fn model_map_from(
+  words: [Word],
+  pairs: [(Size, Size)],
+  named: [(Size, Size)],
+) -> (List<(Size, Size)>, Int) {
   var links = copy named
   while not all_connected(links, words) {
     best = pairs.min_by(pair => (-model_gain(links, words, pair), model_rank(words, pair)))
