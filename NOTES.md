@@ -2,10 +2,7 @@
 
 ## Open questions about the spec
 
-- Should a link that I name with `--link` stay even if no word needs it? The ticket reads as if it
-  would, but SPEC.md and rule 2 allow no spare link, and the ticket doesn't lift that. So for now
-  it's removed, with a warning. That happens if no word covers both of its ends, or if every word
-  that does has a way around it.
+None.
 
 ## Rules that must always hold
 
@@ -32,9 +29,10 @@
     without `--min-need`. Raising N never brings a link back.
 12. Every picture that's made with `--min-need` gives N and the number of links set aside. Without
     the option, no table, picture or warning shows a trace of it.
-13. A link that I name is on the full map unless that would break rule 2, and then the run warns me.
-    It never gives way to a link that I didn't name: with all of mine on the map, each of the others
-    is still needed. Naming a link adds no language and no word to any count.
+13. A link that I name is on the full map unless no word needs it once the others are settled. Then
+    it's removed with a warning, even if some other map has it. With all of mine on the map, each
+    link that I didn't name would still be needed. Naming a link adds no language and no word to any
+    count.
 14. Only which links I name matters. The order of my `--link` options and of the two meanings in
     each, repeats, and how I spell a meaning there change no table, picture or warning.
 15. No run destroys a file by `--sheet` unless it was empty or an SVG, which begins with `<svg`.
@@ -42,14 +40,17 @@
     all their rows.
 17. In every picture, a word, meaning or language whose first letter is written right to left runs
     that way as a whole, with its hyphens and other signs, even beside other names.
+18. If every link that I name is on the full map that I get without `--link`, I get exactly the
+    table, pictures and warnings that I'd get without it.
 
 ## Other rules
 
 - A word that's listed twice in a language is one word, with the meanings of both rows. Homonyms
   need different spellings, such as `bank 1` and `bank 2`.
-- The links that I name go on the map first. The link that's added next is the one that joins two
-  patches in the most words. A tie goes to the link with more support, then to the one with fewer
-  words that cover just one of its ends, and then to the first meanings in the alphabet.
+- Unless rule 18 applies, the links that I name go on the map first. The link that's added next is
+  the one that joins two patches in the most words. A tie goes to the link with more support, then to
+  the one with fewer words that cover just one of its ends, and then to the first meanings in the
+  alphabet.
 - Links are tried for removal in the opposite order: least support first. Those that I named are
   tried after all the others, and one that goes counts among those that "proved unnecessary".
 - A `--link` value is read like a cell of meanings, so a spare semicolon is ignored, and it may begin

@@ -87,6 +87,8 @@ prove unnecessary, so here *stick*–*wood* takes the place of *stick*–*tree*:
           2  stick         wood
           1  fire          firewood      only Warlpiri
 
+- If every link that you name is on the full map that you get without `--link`, nothing changes: you
+  get the same table, pictures and warnings. Finding that out can make a run take twice as long.
 - Give `--link` once for each link. The order of the options and of the two meanings doesn't matter,
   and nor do repeats.
 - Meanings are matched as in the list, whatever their case, spacing, invisible characters or the way
@@ -97,6 +99,8 @@ prove unnecessary, so here *stick*–*wood* takes the place of *stick*–*tree*:
 - The map still has no spare link. If no word needs one of yours once the others are settled, it's
   removed too, and a warning names it. That happens to `"fire; tree"`, which no word covers, and to
   `"firewood; tree"`, since Hungarian *fa* has a way around by *wood*.
+- That can happen even if some other map has your link and no spare one, since other maps aren't
+  searched. And once you name a link that the usual map lacks, it can happen to any that you name.
 
 ## Setting weak links aside
 
@@ -189,8 +193,8 @@ With `--link`:
 - Exactly the links that you name are looked up, whatever their order, direction, case or repeats.
   The lookup fails only if a meaning isn't in the list, and then no table or picture is made.
 - Each link on the map that you didn't name would still be needed if all of yours were put on it.
-  That doesn't prove that yours stay. One can be removed even though another map has it and no spare
-  link, as bug 1 in REVIEWS.md shows.
+  That doesn't mean that yours stay.
+- If all of yours are on the map that's inferred without them, that very map is inferred with them.
 
 With `--min-need N`:
 

@@ -1,5 +1,6 @@
 // Infers the network: starts from the links that the linguist named, adds others greedily until
-// every word is connected, and then removes those that prove unnecessary.
+// every word is connected, and then removes those that prove unnecessary. Named links are ignored
+// if the map would have them all anyway.
 import ./evidence { Candidates, cites_covering_words, covers }
 import ./lexicon { Meaning, Word }
 import ./patches { Link, Patches, is_connected, is_joined }
@@ -48,12 +49,20 @@ pub spec fn is_drawn_from(kept: Set<Link>, links: Set<Link>, named: [Link]) -> B
 // Rule 18: naming only links that the map has anyway changes nothing.
 pub proof fn confirming_changes_nothing(words: [Word], named: [Link]) {
   require every link in named { link.low < link.high }
-  claim if every link in named { infer(words, []).links.has(link) } {
-    identical(infer(words, named), infer(words, []))
+  claim if infer(words, []) returns usual and infer(words, named) returns confirmed {
+    if every link in named { usual.links.has(link) } { identical(confirmed, usual) }
   }
 }
 
 pub fn infer(words: [Word], named: [Link] = []) -> Network {
+  proved require every link in named { link.low < link.high }
+  claim is_network_of(result, words), favors(result.links, words, named)
+
+  usual = grow_from([], words)
+  if named.all(link => usual.links.has(link)) { usual } else { grow_from(named, words) }
+}
+
+fn grow_from(named: [Link], words: [Word]) -> Network {
   proved require every link in named { link.low < link.high }
   claim is_network_of(result, words), favors(result.links, words, named)
 
