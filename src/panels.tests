@@ -130,3 +130,11 @@ test "the full map has no notice, and its key explains diamonds even if it has n
   expect overview(atlas).file().contains("Only one language supports")
   expect not each(overview(atlas), for_language(atlas, 0)).file().contains("set aside")
 }
+
+test "a name's white letters have a rim of its label's color, in case they run past it" {
+  [tag] = lines_with(for_language(atlas_for("A,ᖃᐅᔨᒪᔭᑐᖃᖏᑦ,knowledge"), 0).file(), "tag")
+    else panic("there's one word")
+  expect tag.contains("rx=\"9\" fill=\"#1668b4\"/>")
+  expect tag.contains("stroke=\"#1668b4\" stroke-width=\"3\" stroke-linejoin=\"round\">ᖃᐅᔨᒪᔭᑐᖃᖏᑦ<")
+  expect tag.ends_with("fill=\"white\">ᖃᐅᔨᒪᔭᑐᖃᖏᑦ</text></g>")
+}
