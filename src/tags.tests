@@ -42,3 +42,14 @@ test "a very long word is cut short" {
   atlas = samples.atlas_for("language,word,meanings\nA,{"a".repeat(99)},b")
   expect tags_for(atlas, 0)[0].0.text == "{"a".repeat(23)}…"
 }
+
+// In DejaVu Sans, the bold syllabics of real words average up to 0.93 ems.
+test "a name in wide letters stays on the page, though it runs past its label" (seed: u64) {
+  atlas =
+    samples.atlas_for(samples.random_list(seed).replace(",word ", ",ᖃᖓᑕᓲᒃᑯᕕᒻᒨᕆᐊᖃᓛᖅᑐᖓᖃᐅᔨᒪᔭᑐᖃᖏᑦ"))
+  for (tag, outline) in tags_for(atlas, 0) {
+    reach = F64(tag.text.char_count()) * 0.93 * font_size / 2.0
+    expect reach <= tag.area.center.x <= atlas.width() - reach
+    expect outline.outer.sides().any(side => side.hits(tag.area))
+  }
+}

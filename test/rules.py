@@ -66,6 +66,8 @@ def check_pictures(files, warnings, languages):
         check_marks(panel, language)
 
     check_meanings_are_named(overview)
+    for panel in panels:
+        check_text_needs_no_background(panel)
     check_sheet(ET.fromstring(files["sheet.svg"]), panels)
     return panels
 
@@ -169,6 +171,20 @@ def check_meanings_are_named(panel):
             assert box.top < float(line.get("y")) < box.bottom, title(group)
 
 
+def check_text_needs_no_background(panel):
+    """The viewer picks the font, so any letter may end up on the bare page. It has to be dark, or have a dark rim."""
+
+    def letters(text):
+        return [text.tag, text.text, *map(text.get, ["x", "y", "font-size", "font-weight", "text-anchor"])]
+
+    for element in panel.elements:
+        parts = list(element.iter())
+        for under, text in zip([element, *parts], parts):
+            if text.tag == SVG + "text" and not is_inked(text.get("fill", element.get("fill"))):
+                has_rim = letters(under) == letters(text) and is_inked(under.get("stroke", "none")) and float(under.get("stroke-width")) >= 2
+                assert has_rim, f"rule 19: {text.text} can't be read on the page in {panel.title}"
+
+
 def marked_links(panel):
     """Pairs each mark with its link. Both are drawn in the same order."""
     lone = [link for link in panel.links.values() if link.support.startswith("only ")]
@@ -247,7 +263,7 @@ def check_outlines(panel, words):
 def check_outlines_are_named(panel):
     """The outlines are drawn from the largest down, and their tags in the opposite order."""
     for path, tag in zip(reversed(panel.of_class("word")), panel.of_class("tag"), strict=True):
-        name, (rect, text) = title(path), tag
+        name, (rect, *_, text) = title(path), tag
         assert text.text == (name if len(name) <= 24 else name[:23] + "…"), f"{name} in {panel.title}"
         assert is_inked(path.get("stroke")) and rect.get("fill") == path.get("stroke"), name
         assert area_of(rect).is_hit_by(trace(path.get("d"))[0]), f"{name} isn't on its outline in {panel.title}"
