@@ -42,6 +42,7 @@ None.
     that way as a whole, with its hyphens and other signs, even beside other names.
 18. If every link that I name is on the full map that I get without `--link`, I get exactly the
     table, pictures and warnings that I'd get without it.
+19. A letter of a name can still be read if it runs past its label onto the page.
 
 ## Other rules
 
@@ -70,7 +71,8 @@ None.
   where the link has the most room. If it has none, the link is bent out to a clear place nearby.
 - A name on an outline that has no free place may cover another name, or as a last resort lie partly
   under a meaning. Diamonds are drawn over it.
-- A name on an outline is cut at 24 characters. The list below the map has it in full.
+- A name in Canadian syllabics keeps extra room between its label and the page's edge, and if it can,
+  the meanings and other names.
 - Rule 17 covers tooltips too, and each line of a name that's wrapped or cut. Neighboring names that
   all run right to left follow each other that way, but in a list of meanings that has both
   directions, a split word's patches go from left to right.

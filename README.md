@@ -154,6 +154,10 @@ takes 10 seconds, it adds up to 5.
 
 - Each word has a colored outline with its name on it, and is listed below the map. Meanings that
   the language has no word for are faint.
+- A name on an outline is cut at 24 characters, with `…`. Your viewer picks the font, so a label's
+  width is a guess, and wide letters may run past it. They keep a rim of its color, so that they can
+  still be read, unless they reach under a meaning or another name, or off the page. The list below
+  the map has every name in full.
 - A name whose first letter is written right to left runs that way as a whole. So the Hebrew suffix
   *-im* has its hyphen on the right, and the prefix *ha-* on the left. The picture's text has
   invisible direction marks for that, and the printed table has none.

@@ -7,6 +7,12 @@ pub fn width(text: Str, font_size: F64) -> F64 { text.char_list().sum(c => ems(c
 
 pub fn bold_width(text: Str, font_size: F64) -> F64 { width(text, font_size) * 1.08 }
 
+// How much wider than its estimate the text may well be. Helvetica has no Canadian syllabics, and
+// the fonts that do make them about an em wide.
+pub fn overrun(text: Str, font_size: F64) -> F64 {
+  F64(text.char_list().count(c => c is '\u{1400}'..='\u{167f}')) * 0.3 * font_size
+}
+
 // A word that's wider than `max_width` gets a line to itself.
 pub fn wrap(text: Str, font_size: F64, max_width: F64) -> List<Text> {
   wrapping.at_spaces(text, max_width, piece => width(piece, font_size))

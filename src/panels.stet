@@ -138,10 +138,14 @@ fn dotted_outline(class: Str, path: Str, color: Str, title: Str) -> Html {
     """
 }
 
+// The letters have a rim in the label's color, which only shows where they run past it. That's a
+// text of its own, since a viewer that lacks `paint-order` would paint a stroke over the letters.
 fn word_tag(tag: Tag, color: Str) -> Html {
   area = tag.area
+  (x, y, size) = (number(area.center.x), number(area.center.y + 4.3), number(tags.font_size))
+  rim: Html = "<text x=\"{x}\" y=\"{y}\" font-size=\"{size}\" font-weight=\"bold\" text-anchor=\"middle\" fill=\"{color}\" stroke=\"{color}\" stroke-width=\"3\" stroke-linejoin=\"round\">{tag.text}</text>"
   """
-    <g class="tag"><rect x="{number(area.low().x)}" y="{number(area.low().y)}" width="{number(area.size().x)}" height="{number(area.size().y)}" rx="{number(area.half.y)}" fill="{color}"/><text x="{number(area.center.x)}" y="{number(area.center.y + 4.3)}" font-size="{number(tags.font_size)}" font-weight="bold" text-anchor="middle" fill="white">{tag.text}</text></g>
+    <g class="tag"><rect x="{number(area.low().x)}" y="{number(area.low().y)}" width="{number(area.size().x)}" height="{number(area.size().y)}" rx="{number(area.half.y)}" fill="{color}"/>{rim}<text x="{x}" y="{y}" font-size="{size}" font-weight="bold" text-anchor="middle" fill="white">{tag.text}</text></g>
 
     """
 }

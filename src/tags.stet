@@ -18,7 +18,8 @@ const bite = 2.5
 const max_columns = 24
 
 // What it costs to cover each kind of thing. A tag at the top of its outline is otherwise free.
-// A tag that meets a meaning goes under it and can't be read, so that's the last resort.
+// A tag that meets a meaning goes under it and can't be read, so that's the last resort. If
+// only the letters past its label would, that counts as covering text.
 const meaning_cost = 1_000_000.0
 const text_cost = 1000.0
 const link_cost = 30.0
@@ -42,21 +43,26 @@ pub fn place(atlas: Atlas, names: [Text], outlines: [Outline]) -> List<Tag> {
     text = direction.mended([unicode.truncate(names[at], max_columns)])[0]
     half = point(max(lettering.bold_width(text, font_size) / 2.0 + 5.0, radius), radius)
 
+    // Letters that run past the label need room too.
+    reach = half + point(lettering.overrun(text, font_size) / 2.0, 0.0)
+
     // Only what's near can be in the way.
-    near = borders[at].extent.grown(2.0 * half.x)
+    near = borders[at].extent.grown(2.0 * reach.x)
     near_boxes = atlas.boxes.filter(box => box.overlaps(near))
     near_texts = texts.filter(rect => rect.overlaps(near))
     near_links = links.filter(link => link.hits(near))
-    var choices = spots(outline, half, atlas.frame)
+    var choices = spots(outline, half, Rect { ..atlas.frame, half: atlas.frame.half - reach })
     for edit spot in choices {
-      room = spot.area.grown(breathing_room)
-      spot.cost += meaning_cost * F64(near_boxes.count(box => box.overlaps(room)))
+      room = Rect { ..spot.area, half: reach }.grown(breathing_room)
+      label_room = spot.area.grown(breathing_room)
+      met = near_boxes.filter(box => box.overlaps(room))
+      spot.cost += met.sum(box => if box.overlaps(label_room) { meaning_cost } else { text_cost })
       spot.cost += text_cost * F64(near_texts.count(rect => rect.overlaps(room)))
       spot.cost += link_cost * F64(near_links.count(link => link.hits(room)))
     }
 
     area = cheapest(choices, borders, own: at)
-    texts.push(area)
+    texts.push(Rect { ..area, half: reach })
     tags.push(Tag { text, area })
   }
 
@@ -87,12 +93,12 @@ fn cheapest(choices: [Spot], borders: [Border], own: Size) -> Rect {
 
 data Spot { area: Rect, cost: F64 }
 
-// Returns places all around the outside of the outline, where a tag would just bite into it.
-fn spots(outline: Outline, half: Point, frame: Rect) -> List<Spot> {
+// Returns places all around the outside of the outline, where a tag would just bite into it. Their
+// centers are within `limits`.
+fn spots(outline: Outline, half: Point, limits: Rect) -> List<Spot> {
   length = outline.outer.sides().sum(side => side.length())
   steps = Route { points: outline.outer.points }.steps(max(length / 80.0, 6.0))
   middle = Rect.around(steps).center
-  limits = Rect { center: frame.center, half: frame.half - half }
   List.filled_by(steps.size - 2, at => {
     // Outer edges are traced so that this points out.
     outward = (steps[at] - steps[at + 2]).perpendicular().normalize_or_zero()
