@@ -215,14 +215,16 @@ The pictures:
   same place. Only the meanings' colors differ.
 - When panels are saved, no language is left out. A sheet has the network's panel and every
   language's.
+- A sheet is only saved after its path has passed the check for what it would replace. That the check
+  lets only the right files through is only tested.
 
 Where the proofs stop:
 
 - They cover runs that finish. They don't say that the network is the smallest possible, and a
   greedy search doesn't always find that one.
-- They start after the CSV is split into cells, the rows with no word are skipped, and spacing,
-  accents and invisible characters are tidied. Which names differ only in case is left to the
-  library's `unicode.name_key`, which doesn't pair the Turkish *İ* with *i*, or *I* with *ı*.
+- They start after the CSV is split into cells, later headers and the rows with no word are skipped,
+  and spacing, accents and invisible characters are tidied. Which names differ only in case is left
+  to the library's `unicode.name_key`, which doesn't pair the Turkish *İ* with *i*, or *I* with *ı*.
 - They end before anything is printed or written. They don't say that the pictures you ask for are
   saved at all, or that each ends up in a file of its own.
 - For a picture, they only say that it contains the same SVG text for each meaning and link. They
@@ -231,9 +233,11 @@ Where the proofs stop:
 Only tested:
 
 - Reading the cells, skipping the rows with no word, and refusing a name on several lines.
+- That joined lists are read as one, or refused at a header whose columns have moved.
 - Splitting a `--link` value into two tidied names, and the exit code and message if it's refused.
 - That each warning is printed when it's due, with the right text, whatever the order of the rows,
   and only if the run succeeds.
+- That naming links of the usual map leaves the table, pictures and warnings as they were.
 - That the links are chosen in the greedy order, and which named link goes if several make each other
   spare. Both are compared with a slow model.
 - That the tables and the pictures show the right support, dashes, widths and marks.
@@ -245,12 +249,18 @@ Only tested:
   those that lie on another link too.
 - That a panel outlines and lists its own language's words, and that an outline holds just the
   meanings of its word or patch, with the right border.
+- That each name runs in the direction of its first letter, by a model of how a viewer orders text.
+  The model leaves out brackets.
+- That every letter is dark or has a dark rim. No test measures a real font.
 - That `--out` and `--sheet` save their pictures, and that each panel has its language's name and a
   place of its own on the sheet.
 - That no picture replaces the list or another picture. Each run checks that before it saves any, but
   misses a `--sheet` that's a symbolic link to a panel that isn't there yet (bug 2 in REVIEWS.md).
+- That `--sheet` replaces only an empty file or an SVG. It looks before the map is inferred, so it
+  misses a file that another program puts there during the run.
 
 test/rules.py checks the table and the pictures by reading the saved SVG files, for one large list
 and for 300 tangled or crowded ones, and the warning about marks for some very dense ones too.
 test/sifted.py does so for `--min-need` on 60 more, against a slow model, and test/named.py for
-`--link` on another 60. No proved rule relies on a check at run time.
+`--link` on another 60. test/directions.py checks the order of the letters for 200 lists. Apart from
+the sheet's, no proved rule relies on a check at run time.
