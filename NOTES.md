@@ -20,38 +20,32 @@ None.
    each patch instead, which holds just that patch's meanings, and which no word that fits shares.
 6. Nothing hides a meaning, and no link runs through a meaning that isn't one of its ends.
 7. The order of my rows doesn't change the map.
-8. No picture replaces my list of words, or another picture of the same run, and `--out` never
-   removes a file.
+8. No picture replaces my list of words, or another picture of the same run. `--out` never removes a
+   file, and `--sheet` destroys none unless it was empty or an SVG, which begins with `<svg`.
 9. Adding rows with no word to a list that has words never changes its table or any picture.
 10. Only a run that succeeds gives warnings. Each is one line on standard error, and changes neither
     the exit code nor standard output. Their text and order don't depend on the order of my rows.
 11. The kept links and those set aside are together exactly the full map, which is the one that I get
     without `--min-need`. Raising N never brings a link back.
-12. Every picture that's made with `--min-need` gives N and the number of links set aside. Without
-    the option, no table, picture or warning shows a trace of it.
+12. Every picture that's made with `--min-need` gives N and the number of links set aside.
 13. A link that I name is on the full map unless no word needs it once the others are settled. Then
     it's removed with a warning, even if some other map has it. With all of mine on the map, each
     link that I didn't name would still be needed. Naming a link adds no language and no word to any
-    count.
-14. Only which links I name matters. The order of my `--link` options and of the two meanings in
-    each, repeats, and how I spell a meaning there change no table, picture or warning.
-15. No run destroys a file by `--sheet` unless it was empty or an SVG, which begins with `<svg`.
-16. Joining two lists with the same header gives the table, pictures and warnings of one list with
+    count. Only which links I name matters, and not their order, direction, repeats or spelling. If
+    the full map has them all without `--link`, naming them changes no table, picture or warning.
+14. Joining two lists with the same header gives the table, pictures and warnings of one list with
     all their rows.
-17. In every picture, a word, meaning or language whose first letter is written right to left runs
+15. In every picture, a word, meaning or language whose first letter is written right to left runs
     that way as a whole, with its hyphens and other signs, even beside other names.
-18. If every link that I name is on the full map that I get without `--link`, I get exactly the
-    table, pictures and warnings that I'd get without it.
-19. A letter of a name can still be read if it runs past its label onto the page.
+16. A letter of a name can still be read if it runs past its label onto the page.
 
 ## Other rules
 
 - A word that's listed twice in a language is one word, with the meanings of both rows. Homonyms
   need different spellings, such as `bank 1` and `bank 2`.
-- Unless rule 18 applies, the links that I name go on the map first. The link that's added next is
-  the one that joins two patches in the most words. A tie goes to the link with more support, then to
-  the one with fewer words that cover just one of its ends, and then to the first meanings in the
-  alphabet.
+- The link that's added next is the one that joins two patches in the most words. A tie goes to the
+  link with more support, then to the one with fewer words that cover just one of its ends, and then
+  to the first meanings in the alphabet.
 - Links are tried for removal in the opposite order: least support first. Those that I named are
   tried after all the others, and one that goes counts among those that "proved unnecessary".
 - A `--link` value is read like a cell of meanings, so a spare semicolon is ignored, and it may begin
@@ -73,7 +67,7 @@ None.
   under a meaning. Diamonds are drawn over it.
 - A name in Canadian syllabics keeps extra room between its label and the page's edge, and if it can,
   the meanings and other names.
-- Rule 17 covers tooltips too, and each line of a name that's wrapped or cut. Neighboring names that
+- Rule 15 covers tooltips too, and each line of a name that's wrapped or cut. Neighboring names that
   all run right to left follow each other that way, but in a list of meanings that has both
   directions, a split word's patches go from left to right.
 - A panel's file is named after its language in lower case, with hyphens for spaces and punctuation.

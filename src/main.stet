@@ -43,7 +43,7 @@ claim before save(_, picture) {
   any Atlas.new(_, _, _) returned atlas { panels.shows_map(picture.body, atlas) }
 }
 
-// Rule 15: the sheet is only saved where it was found to destroy nothing.
+// Rule 8: the sheet is only saved where it was found to destroy nothing.
 claim before save_sheet(path, _) { is_free_for_sheet(path) returned true }
 
 claim never uses files except [files.read, io.make_folders, save]

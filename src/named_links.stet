@@ -44,7 +44,7 @@ pub spec fn is_named(link: Link, pairs: [Pair], meanings: [Text]) -> Bool {
     and any pair in pairs { gives(pair, meanings[link.low], meanings[link.high]) }
 }
 
-// Rule 14: only which links are named matters, and not their order, repeats or spelling.
+// Rule 13: only which links are named matters, and not their order, repeats or spelling.
 pub proof fn only_the_links_matter(a: [Pair], b: [Pair], meanings: [Text]) {
   require all_differ(meanings)
   require every pair in a {

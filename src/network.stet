@@ -46,7 +46,7 @@ pub spec fn is_drawn_from(kept: Set<Link>, links: Set<Link>, named: [Link]) -> B
   every link in kept { links.has(link) or named.has(link) }
 }
 
-// Rule 18: naming only links that the map has anyway changes nothing.
+// Rule 13: naming only links that the map has anyway changes nothing.
 pub proof fn confirming_changes_nothing(words: [Word], named: [Link]) {
   require every link in named { link.low < link.high }
   claim if infer(words, []) returns usual and infer(words, named) returns confirmed {

@@ -43,11 +43,11 @@ def check(seed):
     for ends in drawn - named:
         assert not all(rules.is_connected(word, (drawn | named) - {ends}) for word in words), f"rule 13: {ends}"
 
-    assert rules.run(rows, *options_for((b, a) for a, b in reversed(pairs))) == (printed, warnings, files), "rule 14"
+    assert rules.run(rows, *options_for((b, a) for a, b in reversed(pairs))) == (printed, warnings, files), "rule 13: the order of the links"
     usual = rules.run(rows)
     plain = usual[2]["network.svg"]
     confirmed = [pair for pair in re.findall(r"<title>(\w+) – (\w+):", plain) if rng.random() < 0.5]
-    assert rules.run(rows, *options_for(confirmed)) == usual, "rule 18"
+    assert rules.run(rows, *options_for(confirmed)) == usual, "rule 13: links of the usual map"
     return sum(f"<title>{a} – {b}:" not in plain for a, b in pairs if frozenset((a, b)) in drawn), len(removed)
 
 

@@ -182,7 +182,7 @@ def check_text_needs_no_background(panel):
         for under, text in zip([element, *parts], parts):
             if text.tag == SVG + "text" and not is_inked(text.get("fill", element.get("fill"))):
                 has_rim = letters(under) == letters(text) and is_inked(under.get("stroke", "none")) and float(under.get("stroke-width")) >= 2
-                assert has_rim, f"rule 19: {text.text} can't be read on the page in {panel.title}"
+                assert has_rim, f"rule 16: {text.text} can't be read on the page in {panel.title}"
 
 
 def marked_links(panel):
