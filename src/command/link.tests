@@ -167,6 +167,31 @@ test "a named link may be removed even though some other map has it" with scenar
   })
 }
 
+test "a named link that was removed isn't among those set aside" with scenarios {
+  with_tool(() => {
+    stdout = """
+      3 languages, 3 words, 4 meanings, 1 link (after removing 1 that proved unnecessary)
+      2 links set aside, 2 words split
+
+      support  need  meaning  meaning
+            2     2  month    moon
+
+      Set aside:
+      support  meaning  meaning
+            1  day      sun      only B
+            1  month    sun      only A
+
+      Split words:
+      language  word  patches
+      A         x     month; moon | sun
+      B         y     day | sun
+
+      """
+    expect run_command("- --link 'Moon; day;' --min-need +02", input: "{sky}C,z,month; moon\n")
+      == CommandResult { stdout, stderr: removal_warning("day; moon") }
+  })
+}
+
 // How links are written
 
 test "a link may be named twice, and its spelling changes no name" with scenarios {
@@ -242,5 +267,6 @@ test "a link that isn't two of the list's meanings is refused, and nothing is sa
 test "a link that isn't two meanings is refused before the list is read" with scenarios {
   with_tool(() => {
     expect run_command("- --link moon", input: "a,b\n") == not_a_pair("moon")
+    expect run_command("missing.csv --link moon") == not_a_pair("moon")
   })
 }

@@ -67,3 +67,26 @@ test "a sheet never replaces a panel of the same run" with scenarios {
       == refusal(2, "--sheet would replace danish.svg, which --out saves")
   })
 }
+
+test "a sheet in a panel's place is refused for that, whatever the file holds" with scenarios {
+  with_tool(() => {
+    write_file("danish.svg", "not a picture\n")
+    expect run_command("- --out . --sheet danish.svg", input: "{header}Danish,træ,tree; wood\n")
+      == refusal(2, "--sheet would replace danish.svg, which --out saves")
+    expect read_file("danish.svg") == "not a picture\n" and read_file("network.svg") is none
+  })
+}
+
+test "of several reasons to refuse, the sheet on the list comes first, and then each panel's"
+    with scenarios {
+  with_tool(() => {
+    (list_name, sheet_name, reason) = each(
+      ("german.svg", "german.svg", "--sheet would replace the list of words"),
+      ("danish.svg", "german.svg", "--out would replace the list of words"),
+      ("german.svg", "danish.svg", "--sheet would replace danish.svg, which --out saves"),
+      ("german.svg", "trees.csv", "--out would replace the list of words"),
+    )
+    write_file("./{list_name}", first_list)
+    expect run_command("{list_name} --out . --sheet {sheet_name}") == refusal(2, reason)
+  })
+}

@@ -1,4 +1,4 @@
-// How the command reads joined lists, rows with no word, and quotes.
+// How the command reads columns, joined lists, rows with no word, and quotes.
 import random
 import server/scenarios { CommandResult, read_file, run_command, write_file }
 import /src/samples
@@ -18,6 +18,59 @@ fn row_with_no_word(edit rng: random.Rng) -> Text {
   unseen = ["", " ", "\u{a0}", "\u{200e}", "\u{200d}", " \u{fe0f}"][rng.below(6)]
   meanings = ["", ";", "tree; wood", "TREE; moon", "log; ash; forest"][rng.below(5)]
   "{language},{dashes.join("")}{unseen},{meanings}"
+}
+
+// Columns and cells
+
+test "a spreadsheet's TSV is read, with its columns in any order" with scenarios {
+  with_tool(() => {
+    rows: List<Text> = [
+      "\u{feff}Meaning\tnote\tWord\tLANGUAGE",
+      "sun\t\tcup\tAinu",
+      "moon\tfrom a, b\tcup\tainu",
+      "\t\t\t",
+      "month\t\tcup\tAinu",
+      "moon; month\t\tay\tTurkish",
+      "sun\t\tgüneş\tTurkish",
+    ]
+    write_file("sky.tsv", "{rows.join("\r\n")}\r\n")
+    stdout = """
+      2 languages, 3 words, 3 meanings, 2 links
+
+      support  meaning  meaning
+            2  month    moon
+            1  month    sun      only Ainu
+
+      """
+    expect run_command("sky.tsv") == CommandResult { stdout }
+  })
+}
+
+test "semicolons may separate the cells too, and an accented letter sorts after z" with scenarios {
+  with_tool(() => {
+    input = """
+      language;word;meanings
+      French;peau;"écorce; fourrure; peau"
+      Spanish;corteza;écorce
+
+      """
+    stdout = """
+      2 languages, 2 words, 3 meanings, 2 links
+
+      support  meaning   meaning
+            1  fourrure  peau     only French
+            1  fourrure  écorce   only French
+
+      """
+    expect run_command("-", input: input) == CommandResult { stdout }
+  })
+}
+
+test "a blank word is refused at its line, which counts empty ones" with scenarios {
+  with_tool(() => {
+    expect run_command("-", input: "{header}A,x,a; b\n\nB, ,b; c\n")
+      == refusal(1, "line 4: nothing is given under \"word\"")
+  })
 }
 
 // Joined lists
@@ -55,6 +108,14 @@ test "a second header is ignored, but a word for \"word\" isn't one" with scenar
 test "a second header with its columns in other places is refused" with scenarios {
   with_tool(() => {
     expect run_command("-", input: "{header}A,x,a; b\nword,language,meanings\ny,B,b; c\nz,B,b; c\n")
+      == refusal(1, "line 3: this header's columns aren't where the first row has them")
+  })
+}
+
+test "a second header that also names a column in a spare place is refused" with scenarios {
+  with_tool(() => {
+    input = "language,word,meanings,note\nA,x,a; b,\nlanguage,word,meanings,Word\nB,y,b; c,z\n"
+    expect run_command("-", input: input)
       == refusal(1, "line 3: this header's columns aren't where the first row has them")
   })
 }

@@ -1,6 +1,6 @@
 // Rule 10: when the command warns, in what words, and in what order.
 import random
-import server/scenarios { CommandResult, run_command, write_file }
+import server/scenarios { CommandResult, read_file, run_command, write_file }
 import ./helpers {
   header, merge_warning, refusal, removal_warning, retyped, skip_warning, sky, with_tool,
 }
@@ -97,5 +97,15 @@ test "a run that fails doesn't warn of a removed link" with scenarios {
     write_file("maps/danish.svg/kept", "")
     expect run_command("trees.csv --link 'fire; tree' --out maps")
       == refusal(3, "\"maps/danish.svg\": it's a folder")
+  })
+}
+
+test "a run that can't make its folder gives no warning, and leaves the file that's there"
+    with scenarios {
+  with_tool(() => {
+    write_file("taken", "a file\n")
+    expect run_command("- --out taken", input: "{header}A,?,a\nA,x,March; march\n")
+      == refusal(3, "\"taken\": it isn't a folder")
+    expect read_file("taken") == "a file\n"
   })
 }
