@@ -1,10 +1,9 @@
 #!/usr/bin/env python3
 """Links every two meanings, which leaves the marks ever less room."""
 import itertools
-import os
-import subprocess
 import xml.etree.ElementTree as ET
 
+import program
 import rules
 from drawing import Panel
 
@@ -15,17 +14,12 @@ def all_linked(meaning_count, language_count):
 
 
 def warned_count(rows, *options):
-    _, warnings, files = rules.run(rows, *options)
+    _, warnings, files = program.draw(rows, *options)
     return rules.check_warning(warnings, Panel(ET.fromstring(files["network.svg"])))
 
 
-def run(rows, *options):
-    text = "\n".join(["language,word,meanings", *rows])
-    return subprocess.run([os.environ["PROGRAM"], "-", *options], input=text, encoding="utf-8", capture_output=True, check=True)
-
-
 assert warned_count(all_linked(45, 1)) > 0
-assert run(all_linked(45, 1)).stderr == ""
+assert program.run(all_linked(45, 1)).stderr == ""
 assert warned_count(all_linked(30, 1)) == 0
 
 # A number's circle is larger than a diamond, and grows with its digits.
@@ -37,14 +31,14 @@ assert warned_count(all_linked(45, 1), "--min-need", "2") == 0
 assert 0 < warned_count(all_linked(20, 2) + all_linked(30, 1), "--min-need", "2") <= 190
 
 rows = all_linked(20, 2)
-plain = run(rows)
+plain = program.run(rows)
 assert plain.stderr == "" and "190 links\n" in plain.stdout
-panels, sheet = run(rows, "--out", "maps"), run(rows[::-1], "--sheet", "all.svg")
+panels, sheet = program.run(rows, "--out", "maps"), program.run(rows[::-1], "--sheet", "all.svg")
 assert panels.stdout == sheet.stdout == plain.stdout
 assert panels.stderr == sheet.stderr != ""
 
 # The three kinds of warning come in one order, whatever that of the rows.
 rows += ["l0,x,M1", "l0,?,m2"]
-warnings = run(rows, "--out", "maps").stderr
-assert warnings == run(rows[::-1], "--out", "maps").stderr
+warnings = program.run(rows, "--out", "maps").stderr
+assert warnings == program.run(rows[::-1], "--out", "maps").stderr
 assert [line.split()[2] for line in warnings.splitlines()] == ["skipped", "these", "the"], warnings

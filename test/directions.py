@@ -6,7 +6,8 @@ import re
 import unicodedata
 import xml.etree.ElementTree as ET
 
-import rules
+import program
+import seeds
 from bidi import order, unmarked
 from drawing import SVG, Panel, title
 
@@ -72,7 +73,7 @@ def check(seed):
     languages, meanings = ([new_name(rng, is_plain) for _ in range(count)] for count in (2, 5))
     stock = [";".join(rng.sample(meanings, rng.randint(1, 4))) for _ in range(4)]
     rows = [f"{rng.choice(languages)},{new_name(rng, is_plain)},{rng.choice(stock)}" for _ in range(10)]
-    printed, _, files = rules.run(rows, *rng.choice([[], ["--min-need", "2"]]))
+    printed, _, files = program.draw(rows, *rng.choice([[], ["--min-need", "2"]]))
     assert unmarked(printed) == printed
     del files["sheet.svg"]  # It has the panels' own markup, as rules.py checks.
     lines = [line for file in files.values() for line in check_panel(ET.fromstring(file))]
@@ -82,8 +83,4 @@ def check(seed):
         assert all(order(line) == order(unmarked(line)) for line in lines if "…" not in line and "|" not in line)
 
 
-for seed in range(200):
-    try:
-        check(seed)
-    except AssertionError as error:
-        raise AssertionError(f"with seed {seed}") from error
+seeds.check_each(check, range(200))

@@ -1,13 +1,13 @@
 #!/usr/bin/env python3
 """Checks the rules in the saved pictures when links are named at random, and times a large list."""
 import itertools
-import os
 import random
 import re
-import subprocess
 import time
 
+import program
 import rules
+import seeds
 
 REMOVAL_WARNING = r'meanings: warning: --link "(.+); (.+)" was removed from the map, since no word needs it\n'
 
@@ -32,7 +32,7 @@ def check(seed):
     pairs = [pair for pair in itertools.combinations(sorted(set().union(*words)), 2) if rng.random() < share]
     named = set(map(frozenset, pairs))
 
-    printed, warnings, files = rules.run(rows, *options_for(pairs))
+    printed, warnings, files = program.draw(rows, *options_for(pairs))
     overview, *_ = rules.check_pictures(files, re.sub(REMOVAL_WARNING, "", warnings), languages)
     rules.check_connections(overview, languages)
     rules.check_table(printed, overview, languages)
@@ -43,11 +43,11 @@ def check(seed):
     for ends in drawn - named:
         assert not all(rules.is_connected(word, (drawn | named) - {ends}) for word in words), f"rule 13: {ends}"
 
-    assert rules.run(rows, *options_for((b, a) for a, b in reversed(pairs))) == (printed, warnings, files), "rule 13: the order of the links"
-    usual = rules.run(rows)
+    assert program.draw(rows, *options_for((b, a) for a, b in reversed(pairs))) == (printed, warnings, files), "rule 13: the order of the links"
+    usual = program.draw(rows)
     plain = usual[2]["network.svg"]
     confirmed = [pair for pair in re.findall(r"<title>(\w+) – (\w+):", plain) if rng.random() < 0.5]
-    assert rules.run(rows, *options_for(confirmed)) == usual, "rule 13: links of the usual map"
+    assert program.draw(rows, *options_for(confirmed)) == usual, "rule 13: links of the usual map"
     return sum(f"<title>{a} – {b}:" not in plain for a, b in pairs if frozenset((a, b)) in drawn), len(removed)
 
 
@@ -56,21 +56,15 @@ def check_large_list():
     rng = random.Random(1)
     meanings = [f"m{i}" for i in range(200)]
     rows = [f"l{at % 300},w{at},{';'.join(rng.sample(meanings, rng.randint(2, 5)))}" for at in range(45_000)]
-    command = [os.environ["PROGRAM"], "-", *options_for(itertools.combinations(meanings, 2))]
-    text, start = "\n".join(["language,word,meanings", *rows]), time.monotonic()
-    done = subprocess.run(command, input=text, encoding="utf-8", capture_output=True, check=True)
+    options = options_for(itertools.combinations(meanings, 2))
+    start = time.monotonic()
+    done = program.run(rows, *options)
     assert time.monotonic() - start < SECONDS
 
     removed_count = len(re.findall(REMOVAL_WARNING, done.stderr))
     assert f"200 meanings, {19_900 - removed_count:,} links (after removing {removed_count} that" in done.stdout
 
 
-counts = []
-for seed in range(60):
-    try:
-        counts.append(check(seed))
-    except AssertionError as error:
-        raise AssertionError(f"with seed {seed}") from error
-
+counts = seeds.check_each(check, range(60))
 assert all(map(any, zip(*counts))), "no named link changed a map, or none was removed"
 check_large_list()

@@ -5,11 +5,11 @@ A run must save every picture and leave the list alone, or else refuse and chang
 """
 import itertools
 import os
-import subprocess
 import tempfile
 import xml.etree.ElementTree as ET
 from pathlib import Path
 
+import program
 from drawing import SVG, title
 
 WORDS = "language,word,meanings\nDanish,træ,tree;wood\nGerman,Holz,wood;firewood\n"
@@ -50,8 +50,7 @@ def check(root, words, command, folder, sheet):
     wanted += [((root / sheet).resolve(), "sheet")] if sheet else []
     options = (f"--out {folder} " if folder else "") + (f"--sheet {sheet}" if sheet else "")
     before = contents(root)
-    script = command.format(list=words, options=options)
-    run = subprocess.run(["sh", "-c", script, os.path.abspath(os.environ["PROGRAM"])], cwd=root, capture_output=True)
+    run = program.run_in_shell(command.format(list=words, options=options), root)
     after = contents(root)
 
     assert after[root / words] == WORDS, "the list was replaced"

@@ -1,10 +1,10 @@
 #!/usr/bin/env python3
 """Points --sheet at files of many kinds, by each way to reach them. Only a picture may ever be lost."""
 import itertools
-import os
-import subprocess
 import tempfile
 from pathlib import Path
+
+import program
 
 WORDS = b"language,word,meanings\nA,x,a;b\n"
 TABLE = b"1 language, 1 word, 2 meanings, 1 link\n\nsupport  meaning  meaning\n      1  a        b        only A\n"
@@ -32,7 +32,7 @@ def run(arguments, name, before):
         (root / "words.csv").write_bytes(WORDS)
         (root / name).write_bytes(before)
         (root / "shortcut").symlink_to(name)
-        done = subprocess.run(["sh", "-c", f'"$0" {arguments}', os.path.abspath(os.environ["PROGRAM"])], cwd=root, capture_output=True)
+        done = program.run_in_shell(f'"$0" {arguments}', root)
         files = {path.name for path in root.rglob("*") if path.is_file()}
         return done, (root / name).read_bytes(), files - {"words.csv", name, "shortcut"}
 

@@ -4,12 +4,10 @@
 """
 import itertools
 import math
-import os
 import re
-import subprocess
-import tempfile
 import xml.etree.ElementTree as ET
 
+import program
 from drawing import SVG, Box, Panel, area_of, distance, fills, is_dotted, is_inked, numbers, page_of, title, trace
 
 # Positions are written to a tenth of a pixel.
@@ -18,23 +16,9 @@ ROUNDING = 0.2
 CROWDING_WARNING = r"meanings: warning: the diamond or number of ([1-9][\d,]*) links? lies on another link, but the table is right\n"
 
 
-def run(rows, *options):
-    """Returns what's printed, the warnings, and the contents of each file that's saved."""
-    with tempfile.TemporaryDirectory(dir=".") as folder:
-        command = [os.environ["PROGRAM"], "-", "--out", folder, "--sheet", f"{folder}/sheet.svg", *options]
-        text = "".join(f"{row}\n" for row in ["language,word,meanings"] + rows)
-        done = subprocess.run(command, input=text, encoding="utf-8", capture_output=True)
-        assert done.returncode == 0, done.stderr
-        files = {}
-        for name in os.listdir(folder):
-            with open(f"{folder}/{name}", encoding="utf-8") as file:
-                files[name] = file.read()
-        return done.stdout, done.stderr, files
-
-
 def check(languages):
     """Returns the panel of the common network."""
-    printed, warnings, files = run(rows_of(languages))
+    printed, warnings, files = program.draw(rows_of(languages))
     overview, *_ = check_pictures(files, warnings, languages)
     check_connections(overview, languages)
     check_table(printed, overview, languages)
@@ -76,7 +60,7 @@ def check_row_order(languages, rng, *options):
     """Each meaning gets a row of its own, and the rows are shuffled."""
     rows = [f"{language},{form},{meaning}" for language, form, word in all_words(languages) for meaning in sorted(word)]
     rng.shuffle(rows)
-    assert run(rows, *options) == run(rows_of(languages), *options), "rule 7"
+    assert program.draw(rows, *options) == program.draw(rows_of(languages), *options), "rule 7"
 
 
 def rows_of(languages):

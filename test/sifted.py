@@ -1,16 +1,12 @@
 #!/usr/bin/env python3
-"""Checks the tables and pictures of --min-need on tangled lists, against a slow model of setting aside.
-
-To search further, give a range of seeds: PROGRAM=tmp/main test/sifted.py 1000 3000
-"""
+"""Checks the tables and pictures of --min-need on tangled lists, against a slow model of setting aside."""
 import random
 import re
-import sys
 
+import program
 import rules
+import seeds
 from drawing import SVG, Box, is_dotted
-
-SEEDS = range(*map(int, sys.argv[1:])) if sys.argv[1:] else range(60)
 
 
 def make_languages(seed):
@@ -90,14 +86,14 @@ def check_notice_and_key(panel, notice):
     assert any("dotted" in note.text for note in notes) == any(map(is_dotted, panel.of_class("word"))), panel.title
 
 
-def check(languages, least_needs):
+def check_sifting(languages, least_needs):
     """Returns the number of dotted outlines that were drawn."""
     rows = rules.rows_of(languages)
-    summary, *table = rules.run(rows)[0].splitlines()
+    summary, *table = program.draw(rows)[0].splitlines()
     full = {frozenset(row[1:3]): row for row in cells("\n".join(table[2:]))}
     before, dotted_count = full.keys(), 0
     for min_need in least_needs:
-        printed, warnings, files = rules.run(rows, "--min-need", str(min_need))
+        printed, warnings, files = program.draw(rows, "--min-need", str(min_need))
         kept = keep(full, languages, min_need)
         assert [cells(section) for section in printed.split("\n\n")] == expected_sections(summary, full, kept, languages), printed
 
@@ -110,13 +106,11 @@ def check(languages, least_needs):
     return dotted_count
 
 
-dotted_count = 0
-for seed in SEEDS:
-    try:
-        languages = make_languages(seed)
-        dotted_count += check(languages, [1, 2, 3 + seed % 4])
-        rules.check_row_order(languages, random.Random(seed), "--min-need", "2")
-    except AssertionError as error:
-        raise AssertionError(f"with seed {seed}") from error
+def check(seed):
+    """Returns the number of dotted outlines that were drawn."""
+    languages = make_languages(seed)
+    rules.check_row_order(languages, random.Random(seed), "--min-need", "2")
+    return check_sifting(languages, [1, 2, 3 + seed % 4])
 
-assert dotted_count > 0, "no word was split"
+
+assert sum(seeds.check_each(check, range(60))) > 0, "no word was split"

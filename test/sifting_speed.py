@@ -1,9 +1,9 @@
 #!/usr/bin/env python3
 """With 45,000 words and 200 meanings, --min-need should add no more than about a second."""
-import os
 import random
 import resource
-import subprocess
+
+import program
 
 # It adds about 0.2 s to these lists, so this leaves room for a slow or busy machine.
 SECONDS = 1.5
@@ -20,9 +20,9 @@ def at_random(rng):
     return rng.sample(range(200), rng.randint(2, 5))
 
 
-def cpu_seconds(text, *options):
+def cpu_seconds(rows, *options):
     before = resource.getrusage(resource.RUSAGE_CHILDREN).ru_utime
-    run = subprocess.run([os.environ["PROGRAM"], "-", *options], input=text, encoding="utf-8", capture_output=True, check=True)
+    run = program.run(rows, *options)
     assert "45,000 words, 200 meanings" in run.stdout and ("set aside" in run.stdout) == bool(options)
     return resource.getrusage(resource.RUSAGE_CHILDREN).ru_utime - before
 
@@ -31,8 +31,7 @@ for make_word in [mostly_neighbors, at_random]:
     for language_count in [300, 45_000]:
         rng = random.Random(1)
         rows = [f"l{at % language_count},w{at},{';'.join(f'm{m}' for m in make_word(rng))}" for at in range(45_000)]
-        text = "\n".join(["language,word,meanings", *rows])
-        plain = cpu_seconds(text)
+        plain = cpu_seconds(rows)
         for min_need in ["1", "5", "50000"]:
-            added = cpu_seconds(text, "--min-need", min_need) - plain
+            added = cpu_seconds(rows, "--min-need", min_need) - plain
             assert added < SECONDS, f"--min-need {min_need} added {added:.1f} s to {make_word.__name__} in {language_count} languages"

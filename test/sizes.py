@@ -1,9 +1,9 @@
 #!/usr/bin/env python3
 """Makes each part of a list huge in turn. None should take more than a few seconds."""
 import itertools
-import os
 import subprocess
-import tempfile
+
+import program
 
 SECONDS = 30
 
@@ -21,11 +21,8 @@ LISTS = {
 RUNS = [([], "1 link"), (["--min-need", "5000"], "0 links")]
 
 for (name, rows), (options, links) in itertools.product(LISTS.items(), RUNS):
-    with tempfile.TemporaryDirectory(dir=".") as folder:
-        command = [os.environ["PROGRAM"], "-", "--out", folder, "--sheet", f"{folder}/sheet.svg", *options]
-        text = "\n".join(["language,word,meanings", *rows])
-        try:
-            run = subprocess.run(command, input=text, encoding="utf-8", stdout=subprocess.PIPE, check=True, timeout=SECONDS)
-        except subprocess.SubprocessError as error:
-            raise AssertionError(f"with {name}") from error
-        assert f"2 meanings, {links}\n" in run.stdout, name
+    try:
+        printed, _, _ = program.draw(rows, *options, timeout=SECONDS)
+    except (AssertionError, subprocess.TimeoutExpired) as error:
+        raise AssertionError(f"with {name}") from error
+    assert f"2 meanings, {links}\n" in printed, name

@@ -1,15 +1,12 @@
 #!/usr/bin/env python3
-"""Checks the rules on lists whose words join meanings at random, so that links have to cross and bend.
-
-To search further, give a range of seeds: PROGRAM=tmp/main test/tangled.py 1000 3000
-"""
+"""Checks the rules on lists whose words join meanings at random, so that links have to cross and bend."""
 import random
-import sys
 
 import rules
+import seeds
 
 # The last two leave a word's name and a link's mark hardly any room.
-SEEDS = range(*map(int, sys.argv[1:])) if sys.argv[1:] else [*range(100), 1589, 3368]
+SEEDS = [*range(100), 1589, 3368]
 
 
 def make_languages(seed):
@@ -35,16 +32,14 @@ def make_crowded_language(seed, most_meanings, most_words):
     return {f"a rather long word for {''.join(sorted(word))}": word for word in words}
 
 
-bent_count = 0
-for seed in SEEDS:
-    try:
-        rules.check({"crowded": make_crowded_language(seed, 5, 14)})
-        rules.check({"crowded": make_crowded_language(seed, 9, 40)})
-        languages = make_languages(seed)
-        overview = rules.check(languages)
-        rules.check_row_order(languages, random.Random(seed))
-    except AssertionError as error:
-        raise AssertionError(f"with seed {seed}") from error
-    bent_count += sum(len(link.line) > 2 for link in overview.links.values())
+def check(seed):
+    """Returns the number of links that were bent."""
+    rules.check({"crowded": make_crowded_language(seed, 5, 14)})
+    rules.check({"crowded": make_crowded_language(seed, 9, 40)})
+    languages = make_languages(seed)
+    overview = rules.check(languages)
+    rules.check_row_order(languages, random.Random(seed))
+    return sum(len(link.line) > 2 for link in overview.links.values())
 
-assert bent_count > 0, "no link had a box in its way"
+
+assert sum(seeds.check_each(check, SEEDS)) > 0, "no link had a box in its way"
