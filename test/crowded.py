@@ -37,8 +37,9 @@ panels, sheet = program.run(rows, "--out", "maps"), program.run(rows[::-1], "--s
 assert panels.stdout == sheet.stdout == plain.stdout
 assert panels.stderr == sheet.stderr != ""
 
-# The three kinds of warning come in one order, whatever that of the rows.
-rows += ["l0,x,M1", "l0,?,m2"]
-warnings = program.run(rows, "--out", "maps").stderr
-assert warnings == program.run(rows[::-1], "--out", "maps").stderr
-assert [line.split()[2] for line in warnings.splitlines()] == ["skipped", "these", "the"], warnings
+# The four kinds of warning come in one order, whatever that of the rows.
+rows += ["l0,x,M1", "l0,?,m2", "l0,y,alone"]
+options = ["--out", "maps", "--link", "alone; m2"]
+warnings = program.run(rows, *options).stderr
+assert warnings == program.run(rows[::-1], *options).stderr
+assert [line.split()[2] for line in warnings.splitlines()] == ["skipped", "these", "--link", "the"], warnings

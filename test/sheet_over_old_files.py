@@ -1,5 +1,8 @@
 #!/usr/bin/env python3
-"""Points --sheet at files of many kinds, by each way to reach them. Only a picture may ever be lost."""
+"""Points --sheet at a file that's no part of the run, with many contents and by each way to reach it.
+
+Only an empty file or a picture may ever be lost.
+"""
 import itertools
 import tempfile
 from pathlib import Path

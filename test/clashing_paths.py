@@ -1,5 +1,5 @@
 #!/usr/bin/env python3
-"""Tries the list of words and the pictures in each other's places, in a real folder.
+"""Tries the files of one run, its list of words and its pictures, in each other's places in a real folder.
 
 A run must save every picture and leave the list alone, or else refuse and change no file.
 """
