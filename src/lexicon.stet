@@ -1,6 +1,7 @@
-// Reads the linguist's list of words, and numbers its languages and meanings.
-import csv
+// Numbers the languages and meanings of the rows that were read, and makes one word of all its
+// rows. All of this is proved, for any rows.
 import unicode
+import ./cells { Row }
 
 part proofs/lexicon
 
@@ -15,28 +16,6 @@ pub data Lexicon { languages: List<Text>, meanings: List<Text>, words: List<Word
 
 // The spellings of each meaning that was written in several, by the key that they share.
 pub type Mergers = Map<Text, Set<Text>>
-
-// `skipped_count` is the number of rows that say that no word is known.
-pub data Reading { lexicon: Lexicon, skipped_count: Int, mergers: Mergers }
-
-pub type Problem =
-  | missing_column(Text)
-  | blank_cell(line: Int, column: Text)
-  | several_lines(line: Int, column: Text)
-  | moved_columns(line: Int)
-  | no_words
-
-pub fn Problem.message(self) -> Text {
-  match self {
-    :missing_column(column) => "the first row must name a column \"{column}\""
-    :blank_cell(line, column) => "line {line}: nothing is given under \"{column}\""
-    :several_lines(line, column) => "line {line}: the text under \"{column}\" runs over more than one line. Is there a stray quote?"
-    :moved_columns(line) => "line {line}: this header's columns aren't where the first row has them"
-    :no_words => "there are no words"
-  }
-}
-
-pub data Row { language: Text, form: Text, meanings: List<Text> }
 
 pub spec fn is_same_name(a: Str, b: Str) -> Bool { unicode.name_key(a) == unicode.name_key(b) }
 
@@ -118,27 +97,7 @@ pub proof fn row_order_is_ignored(a: [Row], b: [Row]) {
   lexicon_is_unique(Lexicon.of(a), Lexicon.of(b), a, b)
 }
 
-// Reads a table that has the columns language, word and meanings.
-pub fn parse(text: Str) -> Reading {
-  claim if succeeds { is_lexicon_of(result.lexicon, read_rows(text).kept) }
-  claim if succeeds { result.lexicon == Lexicon.of(read_rows(text).kept) }
-  claim if succeeds {
-    lists_mergers(result.mergers, read_rows(text).kept.flat_map(row => row.meanings))
-  }
-
-  claim if read_rows(text) returns rows { fails == rows.kept.is_empty() }
-
-  rows = read_rows(text)
-  if rows.kept.is_empty() { fail Problem.no_words }
-
-  Reading {
-    lexicon: Lexicon.of(rows.kept),
-    skipped_count: rows.skipped_count,
-    mergers: find_mergers(rows.kept.flat_map(row => row.meanings)),
-  }
-}
-
-fn find_mergers(written: [Text]) -> Mergers {
+pub fn find_mergers(written: [Text]) -> Mergers {
   claim lists_mergers(result, written)
 
   var mergers = Mergers()
@@ -156,7 +115,7 @@ fn find_mergers(written: [Text]) -> Mergers {
   mergers
 }
 
-fn Lexicon.of(rows: [Row]) -> Lexicon {
+pub fn Lexicon.of(rows: [Row]) -> Lexicon {
   claim is_lexicon_of(result, rows)
   claim is_in_standard_order(result, rows)
 
@@ -213,151 +172,6 @@ fn meanings_by_word(entries: [Word]) -> Covered {
   }
 
   covered
-}
-
-const columns: List<Text> = ["language", "word", "meanings"]
-
-data Rows { kept: List<Row> = [], skipped_count: Int = 0 }
-
-fn read_rows(text: Str) -> Rows {
-  // Each of several joined lists may begin with a byte-order mark, and then a quote.
-  unmarked = text.replace("\n\u{feff}", "\n")
-  var reader = csv.reader(unmarked, separator(unmarked))
-  header = read_header(edit reader)
-  for column in columns {
-    count = header.count(name => name == column)
-    if count == 0 { fail Problem.missing_column(column) }
-    if count > 1 {
-      fail csv.ParseError { line: reader.line, kind: :duplicate_column }
-    }
-  }
-
-  var rows = Rows {}
-  while next_filled_row(edit reader) {
-    if is_header(reader.row) {
-      refuse_moved_columns(reader, header)
-      continue
-    }
-
-    // This comes next, since a stray quote can upset the count of cells, or be in a skipped row.
-    refuse_several_lines(reader, header)
-    if reader.row.size != header.size {
-      fail csv.ParseError { line: reader.line, kind: :wrong_cell_count }
-    }
-
-    if means_no_word(cell_under(reader, header, "word")) {
-      rows.skipped_count += 1
-      continue
-    }
-
-    language = required_cell(reader, header, "language")
-    form = required_cell(reader, header, "word")
-    meanings = split_meanings(cell_under(reader, header, "meanings"))
-    if meanings.is_empty() { fail Problem.blank_cell(reader.line, "meanings") }
-    rows.kept.push(Row { language, form, meanings })
-  }
-
-  rows
-}
-
-// The whole cell is tidied first, since that makes a semicolon of a Greek question mark.
-pub fn split_meanings(cell: Str) -> List<Text> {
-  tidy(cell).split(';').map(name => tidy(name)).filter(name => not name.is_empty())
-}
-
-// Takes the one that finds most of the columns. A guess by counting cells would be misled by the
-// semicolons between meanings, or the commas in another column's heading.
-fn separator(text: Str) -> csv.Separator {
-  choices: List<csv.Separator> = [',', '\t', ';', '|']
-  choices.max_by(choice => {
-    var reader = csv.reader(text, choice)
-    header = read_header(edit reader) catch _ { return -1 }
-    columns.count(column => header.has(column))
-  }) else panic("there are choices")
-}
-
-fn read_header(edit reader: csv.Reader) -> List<Text> {
-  if next_filled_row(edit reader) { reader.row.map(heading => column_name(heading)) } else { [] }
-}
-
-// Spreadsheets write an empty row as a line of separators.
-fn next_filled_row(edit reader: csv.Reader) -> Bool {
-  while reader.next() {
-    if reader.row.any(cell => not tidy(cell).is_empty()) { return true }
-  }
-
-  false
-}
-
-fn column_name(heading: Str) -> Text {
-  name = unicode.name_key(tidy(heading))
-  if name == "meaning" { "meanings" } else { name }
-}
-
-// Tidying every cell would be slow, so this first looks for one with as many letters as "word".
-fn is_header(row: [Text]) -> Bool {
-  row.any(cell => cell.bytes.count(it => it.is_letter()) == 4 and column_name(cell) == "word")
-    and columns.all(column => row.any(cell => column_name(cell) == column))
-}
-
-fn refuse_moved_columns(reader: csv.Reader, header: [Text]) {
-  for at, cell in reader.row {
-    name = column_name(cell)
-    if columns.has(name) and header.find(name) != at { fail Problem.moved_columns(reader.line) }
-  }
-}
-
-// Two stray quotes make one cell of all the rows between them.
-fn refuse_several_lines(reader: csv.Reader, header: [Text]) {
-  for at, cell in reader.row.first_items(header.size) {
-    if not cell.has('\n') and not cell.has('\r') { continue }
-    is_broken = match header[at] {
-      "language" | "word" => has_several_lines(cell)
-      // As in `tidy`, a Greek question mark becomes the semicolon that it looks like.
-      "meanings" => unicode.nfc(cell).split(';').any(name => has_several_lines(name))
-      else => false
-    }
-
-    if is_broken { fail Problem.several_lines(reader.line, header[at]) }
-  }
-}
-
-fn has_several_lines(name: Str) -> Bool {
-  unicode.split_where(name, c => c is '\n' | '\r').count(line => not tidy(line).is_empty()) > 1
-}
-
-fn cell_under(reader: csv.Reader, header: [Text], column: Str) -> Str {
-  reader.row[header.find(column) else panic("the header was checked for this column")]
-}
-
-fn required_cell(reader: csv.Reader, header: [Text], column: Str) -> Text {
-  cell = tidy(cell_under(reader, header, column))
-  if cell.is_empty() { fail Problem.blank_cell(reader.line, column) }
-  cell
-}
-
-// Unlike `tidy`, this ignores every invisible character, since a dash has no letters to shape.
-fn means_no_word(cell: Str) -> Bool {
-  seen = unicode.trim_where(cell, c => c.is_space() or unicode.is_default_ignorable(c))
-  not seen.is_empty()
-    and seen.chars.all(c => c is '?' | '-' | '–' | '—' or unicode.is_default_ignorable(c))
-}
-
-// Removes the differences that nobody can see: invisible characters, spacing, and how an accent was
-// typed. Some invisible characters shape letters outside ASCII, so a name that has any keeps those.
-fn tidy(text: Str) -> Text {
-  plain = single_spaced(text, c => unicode.is_default_ignorable(c))
-  if plain.is_ascii() { plain } else { unicode.nfc(single_spaced(text, c => is_layout_hint(c))) }
-}
-
-fn single_spaced(text: Str, is_dropped: fn(Char) -> Bool) -> Text {
-  unicode.words(unicode.split_where(text, is_dropped).join("")).join(" ")
-}
-
-// These say which way text runs or where a line may break, and are never part of a spelling.
-fn is_layout_hint(c: Char) -> Bool {
-  c is '\u{ad}' | '\u{61c}' | '\u{200b}' | '\u{200e}' | '\u{200f}' | '\u{feff}'
-    or c is '\u{202a}'..='\u{202e}' | '\u{2060}'..='\u{206f}'
 }
 
 // Names in alphabetical order, where those that differ only in case are one name.

@@ -4,11 +4,13 @@ import csv
 import io
 import system
 import ./atlas { Atlas }
+import ./cells
 import ./file_names
-import ./lexicon { Lexicon, Reading }
+import ./lexicon { Lexicon }
 import ./named_links { Pair }
 import ./network
 import ./panels
+import ./reader { Reading }
 import ./report
 import ./sheet
 import ./sifting { MinNeed, Sifting }
@@ -19,7 +21,7 @@ import ./warnings
 // It favors the links that were named. With --min-need, the right links of that network are set
 // aside.
 claim before report.text(listed, inferred, sifted) {
-  (any lexicon.parse(_) returned reading { identical(reading.lexicon, listed) })
+  (any reader.parse(_) returned reading { identical(reading.lexicon, listed) })
     and network.is_network_of(inferred, listed.words)
     and (any named_links.find(_, meanings) returned named {
       meanings == listed.meanings and network.favors(inferred.links, listed.words, named)
@@ -28,7 +30,7 @@ claim before report.text(listed, inferred, sifted) {
 }
 
 claim before Atlas.new(listed, inferred, sifted) {
-  (any lexicon.parse(_) returned reading { identical(reading.lexicon, listed) })
+  (any reader.parse(_) returned reading { identical(reading.lexicon, listed) })
     and network.is_network_of(inferred, listed.words)
     and (any named_links.find(_, meanings) returned named {
       meanings == listed.meanings and network.favors(inferred.links, listed.words, named)
@@ -76,9 +78,9 @@ fn read_list(file: cli.FileOrDash) -> List<u8> {
 
 fn parse_list(list: [u8]) -> Reading {
   text = list.utf8() else fail Failure.bad_input("the list of words isn't in UTF-8")
-  lexicon.parse(text) catch e {
+  reader.parse(text) catch e {
     fail Failure.bad_input(match e {
-      lexicon.Problem(problem) => problem.message()
+      cells.Problem(problem) => problem.message()
       csv.ParseError(problem) => "{problem}"
     })
   }

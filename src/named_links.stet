@@ -2,6 +2,7 @@
 import unicode
 import ./lexicon { Meaning, all_differ, is_same_name }
 import ./patches { Link }
+import ./tidying
 
 // The names of two different meanings.
 pub type Pair { pub readonly first: Text, pub readonly second: Text }
@@ -18,7 +19,7 @@ pub fn Problem.message(self) -> Text {
 }
 
 pub fn Pair.parse(value: Str) -> Pair {
-  [first, second] = lexicon.split_meanings(value) else fail Problem.not_a_pair(value)
+  [first, second] = tidying.split_meanings(value) else fail Problem.not_a_pair(value)
   if unicode.name_key(first) == unicode.name_key(second) { fail Problem.not_a_pair(value) }
   Pair { first, second }
 }

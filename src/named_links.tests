@@ -1,8 +1,10 @@
+import ./reader
+
 const listed = "language,word,meanings\nA,x,forêt; Maße; small forest; wood; می\u{200c}ز; میز\n"
 
 fn links_for(values: [Text]) -> List<(Meaning, Meaning)> {
   pairs = values.map(value => Pair.parse(value))
-  find(pairs, lexicon.parse(listed).lexicon.meanings).map(link => (link.low, link.high))
+  find(pairs, reader.parse(listed).lexicon.meanings).map(link => (link.low, link.high))
 }
 
 test "meanings are matched as in the list" {

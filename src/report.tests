@@ -1,6 +1,8 @@
+import ./reader
+
 fn report_for(rows: Str) -> Text {
-  parsed = lexicon.parse("language,word,meanings\n{rows}").lexicon
-  text(parsed, network.infer(parsed.words), none)
+  lexicon = reader.parse("language,word,meanings\n{rows}").lexicon
+  text(lexicon, network.infer(lexicon.words), none)
 }
 
 test "a list with no shared meanings has no table" {

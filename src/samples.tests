@@ -4,6 +4,7 @@ import random
 import ./atlas { Atlas }
 import ./lexicon { Lexicon }
 import ./network
+import ./reader
 import ./sifting
 
 pub fn random_list(seed: u64) -> Text {
@@ -37,14 +38,14 @@ pub fn all_linked(meaning_count: Size) -> Text {
   text
 }
 
-pub fn random_lexicon(seed: u64) -> Lexicon { lexicon.parse(random_list(seed)).lexicon }
+pub fn random_lexicon(seed: u64) -> Lexicon { reader.parse(random_list(seed)).lexicon }
 
 pub fn atlas_for(list: Str, min_need: Int? = none) -> Atlas {
-  parsed = lexicon.parse(list).lexicon
-  full = network.infer(parsed.words)
+  lexicon = reader.parse(list).lexicon
+  full = network.infer(lexicon.words)
   Atlas(
-    parsed,
+    lexicon,
     full,
-    min_need.map(need => sifting.sift(parsed.words, full, big.Integer.from_int(need))),
+    min_need.map(need => sifting.sift(lexicon.words, full, big.Integer.from_int(need))),
   )
 }

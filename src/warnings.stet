@@ -1,6 +1,7 @@
 // Words the warnings about what might make a map misleading. Each is one line.
-import ./lexicon { Lexicon, Reading }
+import ./lexicon { Lexicon }
 import ./patches { Link }
+import ./reader { Reading }
 
 pub fn about_list(reading: Reading) -> List<Text> {
   var messages = List<Text>()
