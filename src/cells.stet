@@ -4,65 +4,43 @@ import csv
 import unicode
 import ./tidying { tidy }
 
+// The columns that a list needs. Each case's name is its heading.
+pub type Column = language | word | meanings
+
+// Its names are tidied.
+pub data Row { language: Text, form: Text, meanings: List<Text> }
+
+// `skipped_count` is the number of rows that say that no word is known.
+pub data Rows { kept: List<Row> = [], skipped_count: Int = 0 }
+
 pub type Problem =
-  | missing_column(Text)
-  | blank_cell(line: Int, column: Text)
-  | several_lines(line: Int, column: Text)
+  | missing_column(Column)
+  | blank_cell(line: Int, column: Column)
+  | several_lines(line: Int, column: Column)
   | moved_columns(line: Int)
   | no_words
 
 pub fn Problem.message(self) -> Text {
   match self {
-    :missing_column(column) => "the first row must name a column \"{column}\""
-    :blank_cell(line, column) => "line {line}: nothing is given under \"{column}\""
-    :several_lines(line, column) => "line {line}: the text under \"{column}\" runs over more than one line. Is there a stray quote?"
+    :missing_column(column) => "the first row must name a column \"{column.name}\""
+    :blank_cell(line, column) => "line {line}: nothing is given under \"{column.name}\""
+    :several_lines(line, column) => "line {line}: the text under \"{column.name}\" runs over more than one line. Is there a stray quote?"
     :moved_columns(line) => "line {line}: this header's columns aren't where the first row has them"
     :no_words => "there are no words"
   }
 }
 
-pub data Row { language: Text, form: Text, meanings: List<Text> }
-
-pub const columns: List<Text> = ["language", "word", "meanings"]
-
-pub data Rows { kept: List<Row> = [], skipped_count: Int = 0 }
-
 pub fn read_rows(text: Str) -> Rows {
   // Each of several joined lists may begin with a byte-order mark, and then a quote.
-  unmarked = text.replace("\n\u{feff}", "\n")
-  var reader = csv.reader(unmarked, separator(unmarked))
-  header = read_header(edit reader)
-  for column in columns {
-    count = header.count(name => name == column)
-    if count == 0 { fail Problem.missing_column(column) }
-    if count > 1 {
-      fail csv.ParseError { line: reader.line, kind: :duplicate_column }
+  joined = text.replace("\n\u{feff}", "\n")
+  var cursor = Cursor.at_header(joined, separator(joined)), rows = Rows {}
+  cursor.check_first_header()
+  while cursor.advance() {
+    match cursor.entry() {
+      :word(row) => rows.kept.push(row)
+      :no_word => rows.skipped_count += 1
+      :later_header => {}
     }
-  }
-
-  var rows = Rows {}
-  while next_filled_row(edit reader) {
-    if is_header(reader.row) {
-      refuse_moved_columns(reader, header)
-      continue
-    }
-
-    // This comes next, since a stray quote can upset the count of cells, or be in a skipped row.
-    refuse_several_lines(reader, header)
-    if reader.row.size != header.size {
-      fail csv.ParseError { line: reader.line, kind: :wrong_cell_count }
-    }
-
-    if means_no_word(cell_under(reader, header, "word")) {
-      rows.skipped_count += 1
-      continue
-    }
-
-    language = required_cell(reader, header, "language")
-    form = required_cell(reader, header, "word")
-    meanings = tidying.split_meanings(cell_under(reader, header, "meanings"))
-    if meanings.is_empty() { fail Problem.blank_cell(reader.line, "meanings") }
-    rows.kept.push(Row { language, form, meanings })
   }
 
   rows
@@ -73,70 +51,121 @@ pub fn read_rows(text: Str) -> Rows {
 fn separator(text: Str) -> csv.Separator {
   choices: List<csv.Separator> = [',', '\t', ';', '|']
   choices.max_by(choice => {
-    var reader = csv.reader(text, choice)
-    header = read_header(edit reader) catch _ { return -1 }
-    columns.count(column => header.has(column))
+    cursor = Cursor.at_header(text, choice) catch _ { return -1 }
+    Column.all.count(column => cursor.header.has(column))
   }) else panic("there are choices")
 }
 
-fn read_header(edit reader: csv.Reader) -> List<Text> {
-  if next_filled_row(edit reader) { reader.row.map(heading => column_name(heading)) } else { [] }
+// Stands on one row of a list. `header` has an item for each cell of the first row, which is none
+// for a column that isn't read.
+type Cursor { reader: csv.Reader, header: List<Column?> }
+
+fn Cursor.at_header(text: Str, separator: csv.Separator) -> Cursor {
+  var cursor = Cursor { reader: csv.reader(text, separator), header: [] }
+  if cursor.advance() {
+    cursor.header = cursor.reader.row.map(heading => column_named(heading))
+  }
+
+  cursor
 }
 
-// Spreadsheets write an empty row as a line of separators.
-fn next_filled_row(edit reader: csv.Reader) -> Bool {
-  while reader.next() {
-    if reader.row.any(cell => not tidy(cell).is_empty()) { return true }
+// Goes on to the next row that has text. Spreadsheets write an empty row as a line of separators.
+fn Cursor.advance(edit self) -> Bool {
+  while @reader.next() {
+    if @reader.row.any(cell => not tidy(cell).is_empty()) { return true }
   }
 
   false
 }
 
-fn column_name(heading: Str) -> Text {
-  name = unicode.name_key(tidy(heading))
-  if name == "meaning" { "meanings" } else { name }
+// What a row below the first one is.
+type Entry = word(Row) | no_word | later_header
+
+// If a row has several mistakes, the order here decides which is reported.
+fn Cursor.entry(self) -> Entry {
+  if is_header(@reader.row) {
+    @check_later_header()
+    return :later_header
+  }
+
+  // This comes next, since a stray quote can upset the count of cells, or be in a skipped row.
+  @check_line_breaks()
+  @check_cell_count()
+  if means_no_word(@cell(:word)) { return :no_word }
+  :word(Row { language: @name(:language), form: @name(:word), meanings: @meanings() })
 }
 
-// Tidying every cell would be slow, so this first looks for one with as many letters as "word".
-fn is_header(row: [Text]) -> Bool {
-  row.any(cell => cell.bytes.count(it => it.is_letter()) == 4 and column_name(cell) == "word")
-    and columns.all(column => row.any(cell => column_name(cell) == column))
+fn Cursor.cell(self, column: Column) -> Str {
+  @reader.row[@header.find(column) else panic("the header was checked for this column")]
 }
 
-fn refuse_moved_columns(reader: csv.Reader, header: [Text]) {
-  for at, cell in reader.row {
-    name = column_name(cell)
-    if columns.has(name) and header.find(name) != at { fail Problem.moved_columns(reader.line) }
+fn Cursor.name(self, column: Column) -> Text {
+  name = tidy(@cell(column))
+  if name.is_empty() { fail Problem.blank_cell(@reader.line, column) }
+  name
+}
+
+fn Cursor.meanings(self) -> List<Text> {
+  names = tidying.split_meanings(@cell(:meanings))
+  if names.is_empty() { fail Problem.blank_cell(@reader.line, :meanings) }
+  names
+}
+
+fn Cursor.check_first_header(self) {
+  for column in Column.all {
+    count = @header.count(named => named == column)
+    if count == 0 { fail Problem.missing_column(column) }
+    if count > 1 {
+      fail csv.ParseError { line: @reader.line, kind: :duplicate_column }
+    }
+  }
+}
+
+fn Cursor.check_later_header(self) {
+  for at, heading in @reader.row {
+    if column_named(heading) is some(column) and @header.find(column) != at {
+      fail Problem.moved_columns(@reader.line)
+    }
   }
 }
 
 // Two stray quotes make one cell of all the rows between them.
-fn refuse_several_lines(reader: csv.Reader, header: [Text]) {
-  for at, cell in reader.row.first_items(header.size) {
-    if not cell.has('\n') and not cell.has('\r') { continue }
-    is_broken = match header[at] {
-      "language" | "word" => has_several_lines(cell)
-      // As in `tidy`, a Greek question mark becomes the semicolon that it looks like.
-      "meanings" => unicode.nfc(cell).split(';').any(name => has_several_lines(name))
-      else => false
+fn Cursor.check_line_breaks(self) {
+  for at, cell in @reader.row.first_items(@header.size) {
+    if @header[at] is some(column) and has_broken_name(cell, column) {
+      fail Problem.several_lines(@reader.line, column)
     }
+  }
+}
 
-    if is_broken { fail Problem.several_lines(reader.line, header[at]) }
+fn Cursor.check_cell_count(self) {
+  if @reader.row.size != @header.size {
+    fail csv.ParseError { line: @reader.line, kind: :wrong_cell_count }
+  }
+}
+
+fn column_named(heading: Str) -> Column? {
+  name = unicode.name_key(tidy(heading))
+  if name == "meaning" { :meanings } else { Column.from_name(name) }
+}
+
+// Tidying every cell would be slow, so this first looks for one with as many letters as "word".
+fn is_header(row: [Text]) -> Bool {
+  row.any(cell => cell.bytes.count(it => it.is_letter()) == 4 and column_named(cell) == :word)
+    and Column.all.all(column => row.any(cell => column_named(cell) == column))
+}
+
+fn has_broken_name(cell: Str, column: Column) -> Bool {
+  if not cell.has('\n') and not cell.has('\r') { return false }
+  match column {
+    :language | :word => has_several_lines(cell)
+    // As in `tidy`, a Greek question mark becomes the semicolon that it looks like.
+    :meanings => unicode.nfc(cell).split(';').any(name => has_several_lines(name))
   }
 }
 
 fn has_several_lines(name: Str) -> Bool {
   unicode.split_where(name, c => c is '\n' | '\r').count(line => not tidy(line).is_empty()) > 1
-}
-
-fn cell_under(reader: csv.Reader, header: [Text], column: Str) -> Str {
-  reader.row[header.find(column) else panic("the header was checked for this column")]
-}
-
-fn required_cell(reader: csv.Reader, header: [Text], column: Str) -> Text {
-  cell = tidy(cell_under(reader, header, column))
-  if cell.is_empty() { fail Problem.blank_cell(reader.line, column) }
-  cell
 }
 
 // Unlike `tidy`, this ignores every invisible character, since a dash has no letters to shape.

@@ -2,6 +2,7 @@ import random
 import ./reader { parse }
 
 const header = "language,word,meanings\n"
+const needed: List<Text> = ["language", "word", "meanings"]
 
 // Reading the cells isn't proved. Here each has a way to be typed, and the text that it stands for.
 table Cell | typed: Str                | text: Str {
@@ -56,7 +57,7 @@ fn random_rows(count: Int, edit rng: random.Rng) -> List<Map<Text, Text>> {
 }
 
 fn random_columns(edit rng: random.Rng) -> List<Text> {
-  var chosen = columns + ["note", "source"][..rng.below(3)].map(name => "{name}")
+  var chosen = needed + ["note", "source"][..rng.below(3)].map(name => "{name}")
   rng.shuffle(edit chosen)
   chosen
 }
@@ -140,7 +141,7 @@ test "a list is refused if it isn't clear which cell is which" {
 test "a missing column is named, whatever the separator" {
   expect parse(
     "language,gloss,word\n".replace(",", each(",", "\t", ";", "|"))
-  ) fails Problem.missing_column("meanings")
+  ) fails Problem.missing_column(:meanings)
 }
 
 test "a word that has anything but question marks and dashes is kept" {
@@ -152,15 +153,15 @@ test "a word that has anything but question marks and dashes is kept" {
 
 test "a name on several lines is refused, but blank lines around it aren't" {
   gap = each("\n", "\r\n", "\r", " \n\u{200b}\n\t")
-  expect parse("{header}\"A;{gap}B\",x,a") fails Problem.several_lines(2, "language")
-  expect parse("{header}A,\"x{gap};y\",a") fails Problem.several_lines(2, "word")
-  expect parse("{header}A,x,\"a;b{gap}c;d\"") fails Problem.several_lines(2, "meanings")
+  expect parse("{header}\"A;{gap}B\",x,a") fails Problem.several_lines(2, :language)
+  expect parse("{header}A,\"x{gap};y\",a") fails Problem.several_lines(2, :word)
+  expect parse("{header}A,x,\"a;b{gap}c;d\"") fails Problem.several_lines(2, :meanings)
   expect parse("{header}\"{gap}A{gap}\",\"{gap}x{gap}\",\"{gap}a{gap};{gap}b\u{37e}{gap}c{gap}\"")
     == parse("{header}A,x,a;b;c")
 }
 
 test "a stray quote's line counts blank lines, and the breaks in earlier cells" {
-  expect parse("{header}\nA,x,\"a;\nb\"\nB,\"y,a\nC,z\",b") fails Problem.several_lines(5, "word")
+  expect parse("{header}\nA,x,\"a;\nb\"\nB,\"y,a\nC,z\",b") fails Problem.several_lines(5, :word)
 }
 
 // Joined lists
@@ -172,7 +173,7 @@ test "lists that are joined are read as one list with all their rows" (seed: u64
   for _ in 0..rng.between(2, 4) {
     rows = random_rows(rng.below(4), edit rng)
     for row in rows {
-      whole.add("{columns.map(column => copy row[column]).join(",")}\n")
+      whole.add("{needed.map(column => copy row[column]).join(",")}\n")
     }
 
     joined.add(exported(chosen, rows, between, edit rng))
@@ -185,7 +186,7 @@ test "a list is never read by the columns of another that it's joined to" (seed:
   var rng = random.new(seed)
   between = [",", "\t", ";", "|"][rng.below(4)]
   (own, other) = (random_columns(edit rng), random_columns(edit rng))
-  if columns.all(column => own.find(column) == other.find(column)) { return }
+  if needed.all(column => own.find(column) == other.find(column)) { return }
 
   first = exported(own, random_rows(rng.below(4), edit rng), between, edit rng)
   second = exported(other, random_rows(rng.below(4), edit rng), between, edit rng)

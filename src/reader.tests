@@ -15,12 +15,12 @@ test "the same list can be written in several ways" {
 }
 
 test "what's missing is reported" {
-  expect parse("") fails Problem.missing_column("language")
-  expect parse("language,word\n") fails Problem.missing_column("meanings")
+  expect parse("") fails Problem.missing_column(:language)
+  expect parse("language,word\n") fails Problem.missing_column(:meanings)
   expect parse(header) fails Problem.no_words
-  expect parse("{header}a,b,c\n ,b,c\n") fails Problem.blank_cell(3, "language")
-  expect parse("{header}a,,c\n") fails Problem.blank_cell(2, "word")
-  expect parse("{header}a,b,; ;\n") fails Problem.blank_cell(2, "meanings")
+  expect parse("{header}a,b,c\n ,b,c\n") fails Problem.blank_cell(3, :language)
+  expect parse("{header}a,,c\n") fails Problem.blank_cell(2, :word)
+  expect parse("{header}a,b,; ;\n") fails Problem.blank_cell(2, :meanings)
 }
 
 test "damaged input doesn't crash or hang the reader" (position: u16, new_byte: u8?) {

@@ -22,7 +22,7 @@ test "no invisible character changes a plainly written row, or fills a blank cel
   for c in invisible_chars() {
     expect parse("{header}{c}Old {c} Norse{c},t{c}re,tree{c};{c}; {c}wood\n{c},{c},{c}") == expected
     expect parse("language{c},{c}word,meanings\nOld Norse,tre,tree; wood") == expected
-    expect parse("{header}a,{c},c") fails Problem.blank_cell(2, "word")
+    expect parse("{header}a,{c},c") fails Problem.blank_cell(2, :word)
   }
 }
 
