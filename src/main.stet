@@ -5,16 +5,15 @@ import io
 import system
 import ./atlas { Atlas }
 import ./cells
-import ./file_names
 import ./lexicon { Lexicon }
 import ./named_links { Pair }
 import ./network
+import ./overwrites
 import ./panels
 import ./reader { Reading }
 import ./report
-import ./sheet
+import ./saving { Destinations }
 import ./sifting { MinNeed, Sifting }
-import ./svg { Picture }
 import ./warnings
 
 // The table and the pictures are made from the list that was read, and from a network that fits it.
@@ -41,14 +40,14 @@ claim before Atlas.new(listed, inferred, sifted) {
 // Rule 4: a run makes one layout, and every picture that it saves shows that one.
 claim before Atlas.new(_, _, _) { not Atlas.new called }
 
-claim before save(_, picture) {
+claim before saving.save(_, picture) {
   any Atlas.new(_, _, _) returned atlas { panels.shows_map(picture.body, atlas) }
 }
 
 // Rule 8: the sheet is only saved where it was found to destroy nothing.
-claim before save_sheet(path, _) { is_free_for_sheet(path) returned true }
+claim before saving.save_sheet(path, _) { overwrites.is_free_for_sheet(path) returned true }
 
-claim never uses files except [files.read, io.make_folders, save]
+claim never uses files except [files.read, io.make_folders, saving.save]
 
 // A run only warns once it has saved its pictures and printed its table.
 claim before warn(_) { write_results returned _ }
@@ -70,6 +69,10 @@ Options is cli.Cli {
   min_need as "--min-need N"
 }
 
+fn Options.destinations(self) -> Destinations {
+  Destinations { folder: @out.map(file => file.path()), sheet: @sheet.map(file => file.path()) }
+}
+
 type Failure = bad_options(Text) | bad_input(Text) | read_failed(Text) | write_failed(Text)
 
 fn read_list(file: cli.FileOrDash) -> List<u8> {
@@ -86,86 +89,16 @@ fn parse_list(list: [u8]) -> Reading {
   }
 }
 
-// Pictures can be made again, so they aren't worth a wait for the disk.
-fn save(path: Path, picture: Picture) { io.save(path, picture.file(), durable: false) }
-
-fn save_panels(folder: Path, atlas: Atlas) {
-  claim if succeeds {
-    every language in 0..atlas.lexicon.languages.size {
-      any save(_, picture) returned _ { identical(picture, panels.for_language(atlas, language)) }
-    }
-  }
-
-  save("{folder}/{file_names.overview}", panels.overview(atlas))
-  for language, name in file_names.for_languages(atlas.lexicon.languages) {
-    save("{folder}/{name}", panels.for_language(atlas, language))
-  }
-}
-
-fn save_sheet(path: Path, atlas: Atlas) {
-  claim before save(_, picture) { panels.shows_map(picture.body, atlas) }
-  claim before save(_, picture) {
-    svg.includes(picture.body, panels.overview(atlas).body)
-      and every language in 0..atlas.lexicon.languages.size {
-        svg.includes(picture.body, panels.for_language(atlas, language).body)
-      }
-  }
-
-  languages = List.filled_by(atlas.lexicon.languages.size, at => panels.for_language(atlas, at))
-  save(path, sheet.of(panels.map_title, [panels.overview(atlas)] + languages))
-}
-
-// The list is known by its contents, since it has no name if it came from standard input.
-fn holds_list(path: Path, list: [u8]) -> Bool {
-  found = io.stat(path) else return false
-  found.kind == :file and found.size == list.size and io.read(path) == list
-}
-
-// These are written to as they are, even if the shell has led them to a file.
-const output_streams: List<Text> = ["/dev/stdout", "/dev/stderr", "/dev/fd/1", "/dev/fd/2"]
-
-const svg_start = "<svg"
-
-// Whether saving there would lose nothing, or just an SVG.
-fn is_free_for_sheet(path: Path) -> Bool {
-  found = io.stat(path) else return true
-  if found.kind != :file or found.size == 0 or output_streams.has(path.display()) { return true }
-  io.open(path).read_exact(0, svg_start.size) is some(start) and start == svg_start.bytes
-}
-
 // This comes before any picture is saved, so that a refusal changes no file.
-fn prepare_outputs(options: Options, list: [u8], languages: [Text]) {
-  // The sheet's path may lead through this folder, and can't be checked until it's there.
-  if options.out is some(folder) { io.make_folders(folder.path()) }
-
-  if options.sheet is some(file) and holds_list(file.path(), list) {
-    fail Failure.bad_options("--sheet would replace the list of words")
-  }
-
-  if options.out is some(folder) { check_panels(folder.path(), options.sheet, list, languages) }
-  if options.sheet is some(file) {
-    is_free = is_free_for_sheet(file.path()) catch e {
-      fail Failure.read_failed("--sheet would replace a file that can't be read: {e}")
-    }
-
-    if not is_free {
-      fail Failure.bad_options(
-        "--sheet would replace a file that isn't empty and doesn't begin with {svg_start}"
-      )
-    }
-  }
-}
-
-fn check_panels(folder: Path, sheet_file: cli.File?, list: [u8], languages: [Text]) {
-  for name in [file_names.overview] + file_names.for_languages(languages) {
-    panel: Path = "{folder}/{name}"
-    if holds_list(panel, list) {
-      fail Failure.bad_options("--out would replace the list of words")
-    }
-
-    // Unlike `is_same_file`, this can compare files that don't exist yet.
-    if sheet_file is some(file) and io.is_within(file.path(), panel) {
-      fail Failure.bad_options("--sheet would replace {name}, which --out saves")
+fn prepare_outputs(destinations: Destinations, list_bytes: [u8], languages: [Text]) {
+  {
+    // The sheet's path may lead through this folder, and can't be checked until it's there.
+    if destinations.folder is some(folder) { io.make_folders(folder) }
+    overwrites.check(destinations, list_bytes, languages)
+  } catch e {
+    match e {
+      overwrites.Refusal(refusal) => fail Failure.bad_options(refusal.message())
+      io.Error(error) => fail Failure.write_failed("{error}")
     }
   }
 }
@@ -189,13 +122,12 @@ fn run(options: Options) {
   reading = parse_list(list)
   parsed = reading.lexicon
   named = named_links.find(pairs, parsed.meanings) catch e { fail Failure.bad_options(e.message()) }
-  prepare_outputs(options, list, parsed.languages) catch io.Error(e) {
-    fail Failure.write_failed("{e}")
-  }
+  destinations = options.destinations()
+  prepare_outputs(destinations, list, parsed.languages)
 
   inferred = network.infer(parsed.words, named)
   sifted = options.min_need.map(min_need => sifting.sift(parsed.words, inferred, min_need))
-  crowded_count = write_results(options, parsed, inferred, sifted) catch e {
+  crowded_count = write_results(destinations, parsed, inferred, sifted) catch e {
     fail Failure.write_failed("{e}")
   }
 
@@ -210,7 +142,7 @@ fn run(options: Options) {
 // Returns the number of links whose saved mark lies on another link. The table comes last, so that
 // a reader that stops early doesn't cost the pictures.
 fn write_results(
-  options: Options,
+  destinations: Destinations,
   parsed: Lexicon,
   inferred: network.Network,
   sifted: Sifting?,
@@ -219,10 +151,9 @@ fn write_results(
   claim before Atlas.new(_, _, given) { identical(given, sifted) }
 
   var crowded_count = 0
-  if options.out is not none or options.sheet is not none {
+  if not destinations.is_empty() {
     atlas = Atlas(parsed, inferred, sifted)
-    if options.out is some(folder) { save_panels(folder.path(), atlas) }
-    if options.sheet is some(file) { save_sheet(file.path(), atlas) }
+    saving.save_pictures(destinations, atlas)
     crowded_count = atlas.crowded_count
   }
 
