@@ -1,30 +1,41 @@
 // Words the warnings about what might make a map misleading. Each is one line.
-import ./lexicon { Lexicon }
+import ./atlas { Atlas }
+import ./lexicon { Lexicon, Mergers }
+import ./network { Network }
 import ./patches { Link }
 import ./reader { Reading }
 
-pub fn about_list(reading: Reading) -> List<Text> {
-  var messages = List<Text>()
-  if reading.skipped_count > 0 {
-    messages.push(
-      "skipped {reading.skipped_count.with_noun("row")} with \"?\" or a dash for a word"
-    )
-  }
-
-  for key in reading.mergers.keys().sorted() {
-    quoted = reading.mergers[key].keys().sorted().map(spelling => "\"{spelling}\"").join(", ")
-    messages.push("these spellings were merged into one meaning: {quoted}")
-  }
-
-  messages
+// Returns all of a run's warnings, in the order that they're printed. `named` is sorted, and
+// `atlas` is none if no picture was saved.
+pub fn of(reading: Reading, named: [Link], inferred: Network, atlas: Atlas?) -> List<Text> {
+  about_skipped_rows(reading.skipped_count)
+    + about_mergers(reading.mergers)
+    + about_removed_links(reading.lexicon, named, inferred)
+    + about_crowded_marks(atlas?.crowded_count else 0)
 }
 
-pub fn about_removed_link(lexicon: Lexicon, link: Link) -> Text {
-  ends = "{lexicon.meanings[link.low]}; {lexicon.meanings[link.high]}"
-  "--link \"{ends}\" was removed from the map, since no word needs it"
+fn about_skipped_rows(count: Int) -> List<Text> {
+  if count == 0 { return [] }
+  ["skipped {count.with_noun("row")} with \"?\" or a dash for a word"]
 }
 
-pub fn about_marks(crowded_count: Int) -> Text {
-  links = crowded_count.with_noun("link")
-  "the diamond or number of {links} lies on another link, but the table is right"
+fn about_mergers(mergers: Mergers) -> List<Text> {
+  mergers.keys().sorted().map(key => {
+    quoted = mergers[key].keys().sorted().map(spelling => "\"{spelling}\"").join(", ")
+    "these spellings were merged into one meaning: {quoted}"
+  })
+}
+
+fn about_removed_links(lexicon: Lexicon, named: [Link], inferred: Network) -> List<Text> {
+  named.filter(link => not inferred.links.has(link)).map(link => {
+    ends = "{lexicon.meanings[link.low]}; {lexicon.meanings[link.high]}"
+    "--link \"{ends}\" was removed from the map, since no word needs it"
+  })
+}
+
+fn about_crowded_marks(count: Int) -> List<Text> {
+  if count == 0 { return [] }
+  [
+    "the diamond or number of {count.with_noun("link")} lies on another link, but the table is right",
+  ]
 }
