@@ -8,8 +8,10 @@ import ./marks
 import ./network { Network }
 import ./patches { Link, Patch }
 import ./report
-import ./routes { Route }
+import ./roads { Road }
+import ./routes
 import ./sifting { Sifting }
+import ./stress { Edge }
 
 pub const name_size = 14.0
 pub const line_height = 17.0
@@ -25,9 +27,6 @@ const min_page_width = 480.0
 
 // The room for outlines and their tags, outside the outermost boxes.
 const map_margin = 64.0
-
-// `mark` is the place for the link's mark or number.
-pub data Road { route: Route, mark: Point }
 
 // `sifted` is none for the full map. `names` and `boxes` have an item for each meaning, and a name
 // is split into lines. `frame` is the part of the page that the map takes: its whole width, below
@@ -58,8 +57,7 @@ pub fn Atlas.new(take lexicon: Lexicon, take network: Network, take sifted: Sift
 
   names = lexicon.meanings.map(name => name_lines(name))
   links = network.links_by_support().filter(link => is_kept(sifted, link))
-  edges = links.map(link => (link.low, link.high))
-  var boxes = layout.arrange(names.map(lines => box_size(lines)), edges)
+  var boxes = layout.arrange(names.map(lines => box_size(lines)), links.map(link => edge_of(link)))
 
   extent = Rect.around_all(boxes).grown(map_margin)
   half = point(max(extent.half.x, least_width(lexicon, sifted) / 2.0), extent.half.y)
@@ -68,20 +66,24 @@ pub fn Atlas.new(take lexicon: Lexicon, take network: Network, take sifted: Sift
   frame = Rect { center: half + point(0.0, top), half }
   for edit box in boxes { box.center += frame.center - extent.center }
 
-  supports = links.map(link => network.candidates[link].support())
-  var found = edges.map(edge => routes.find(boxes, edge))
-  var places = marks.place(boxes, edges, found, supports)
-  marks.make_room(boxes, edges, supports, edit found, edit places)
-  crowded_count = marks.count_crowded(found, places, supports)
-
+  placed = marks.place(boxes, links.map(link => road_for(link, network, boxes)))
   var roads = Map<Link, Road>()
   for at, link in links {
     invariant every each: Link { roads.has(each) == links[..at].has(each) }
 
-    roads[link] = Road { route: found[at], mark: places[at] }
+    roads[link] = placed.roads[at]
   }
 
-  Atlas { lexicon, network, sifted, names, boxes, roads, frame, crowded_count }
+  Atlas {
+    lexicon,
+    network,
+    sifted,
+    names,
+    boxes,
+    roads,
+    frame,
+    crowded_count: placed.crowded_count,
+  }
 }
 
 pub fn Atlas.width(self) -> F64 { @frame.size().x }
@@ -89,6 +91,12 @@ pub fn Atlas.width(self) -> F64 { @frame.size().x }
 // Takes all of a word's meanings.
 pub fn Atlas.patches_of(self, word: [Meaning]) -> List<Patch> {
   if @sifted is some(sifting) and sifting.splits.get(word) is some(found) { found } else { [word] }
+}
+
+fn edge_of(link: Link) -> Edge { (link.low, link.high) }
+
+fn road_for(link: Link, network: Network, boxes: [Rect]) -> Road {
+  Road(edge_of(link), network.candidates[link].support(), routes.find(boxes, edge_of(link)))
 }
 
 fn name_lines(name: Str) -> List<Text> {

@@ -1,3 +1,4 @@
+import ./routes { Route }
 import ./samples
 import ./svg
 
@@ -10,7 +11,7 @@ test "every box and link is inside the frame, and no mark is hidden by a box" (s
   expect Set.of(atlas.roads.keys()) == atlas.network.links
   for _, road in atlas.roads {
     expect road.route.points.all(at => atlas.frame.holds(at))
-    expect not atlas.boxes.any(box => box.holds(road.mark))
+    expect not atlas.boxes.any(box => box.holds(road.mark.center))
   }
 }
 
@@ -26,7 +27,7 @@ test "a link that others would cover from end to end still has a place of its ow
     for other, crossing in atlas.roads {
       if other == link { continue }
       line = Route { points: svg.along_bent_line(crossing.route.points) }
-      expect line.segments().all(segment => segment.distance(road.mark) > 2.5)
+      expect line.segments().all(segment => segment.distance(road.mark.center) > 2.5)
     }
   }
 }

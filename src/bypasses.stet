@@ -5,46 +5,32 @@ part of marks
 const bypass_step = 8
 const max_bypass = 240
 
-// Takes what `place` took and returned. It never takes a clear place from another mark, and leaves
-// a link as it is if there's no room near it.
-pub fn make_room(
-  boxes: [Rect],
-  edges: [Edge],
-  supports: [Size],
-  edit found: List<Route>,
-  edit places: List<Point>,
-) {
-  var page = Page {
-    grid: Grid.of(found.map(route => as_drawn(route))),
-    marks: List.filled_by(places.size, at => area_at(places[at], supports[at])),
-  }
-
-  for own, edge in edges {
-    if page.is_clear(places[own], own) { continue }
-    (route, place) = page.bypass(boxes, edge, own, found[own]) else continue
-    page.grid.remove(own, as_drawn(found[own]))
-    page.grid.add(own, as_drawn(route))
-    page.marks[own].center = place
-    found[own] = route
-    places[own] = place
+// It never takes a clear place from another mark, and leaves a link as it is if there's no room
+// near it.
+fn Page.make_room(edit self) {
+  for own in 0..@roads.size {
+    if @is_clear(@roads[own].mark.center, own) { continue }
+    bent = @bypass(own) else continue
+    @grid.remove(own, as_drawn(@roads[own].route))
+    @grid.add(own, as_drawn(bent.route))
+    @roads[own] = bent
   }
 }
 
-// Where every link and its mark are.
-data Page { grid: Grid, marks: List<Rect> }
-
-// Returns a new route for the link `own`, and a clear place on it.
-fn Page.bypass(self, boxes: [Rect], edge: Edge, own: Size, route: Route) -> (Route, Point)? {
-  ends = [boxes[edge.0], boxes[edge.1]]
-  for bend in bends_beside(route, ends) {
-    if not @is_clear(bend, own) or not routes.can_bend_at(boxes, bend) { continue }
-    detour = routes.by_way_of(boxes, edge, bend)
-    line = as_drawn(detour)
+// Returns the link `own` with a new route, and its mark in a clear place on that.
+fn Page.bypass(self, own: Size) -> Road? {
+  road = @roads[own]
+  ends = @ends(own)
+  for bend in bends_beside(road.route, ends) {
+    if not @is_clear(bend, own) or not routes.can_bend_at(@boxes, bend) { continue }
+    route = routes.by_way_of(@boxes, road.edge, bend)
+    line = as_drawn(route)
     if @would_crowd_a_mark(line, own) { continue }
 
-    places = choices(line, ends)
-    place = clearest(places, at => @grid.room(at, own), at => @is_free(at, own, ends))
-    if @is_free(place, own, ends) and @is_clear(place, own) { return (detour, place) }
+    center = @best_place(line, own)
+    if @is_free(center, own, ends) and @is_clear(center, own) {
+      return Road { ..road, route, mark: Rect { ..road.mark, center } }
+    }
   }
 
   none
@@ -64,28 +50,19 @@ fn bends_beside(route: Route, ends: [Rect]) -> List<Point> {
   bends
 }
 
+// There, the mark would meet no other mark, and a diamond no other link.
 fn Page.is_clear(self, at: Point, own: Size) -> Bool {
   @grid.room(at, own) >= least_room and @is_free(at, own, [])
-}
-
-// The mark would overlap no other, and none of these boxes.
-fn Page.is_free(self, at: Point, own: Size, boxes: [Rect]) -> Bool {
-  area = Rect { ..@marks[own], center: at }
-  for other, mark in @marks {
-    if other != own and mark.overlaps(area) { return false }
-  }
-
-  not boxes.any(box => box.overlaps(area))
 }
 
 fn Page.would_crowd_a_mark(self, line: Route, own: Size) -> Bool {
   extent = Rect.around(line.points).grown(least_room)
   segments = line.segments()
-  for other, mark in @marks {
-    if other == own or not extent.holds(mark.center) { continue }
-    room =
-      segments.map(segment => segment.distance(mark.center)).min() else panic("a line has two ends")
-    if room < least_room and room < @grid.room(mark.center, other) { return true }
+  for other, road in @roads {
+    at = road.mark.center
+    if other == own or not extent.holds(at) { continue }
+    room = segments.map(segment => segment.distance(at)).min() else panic("a line has two ends")
+    if room < least_room and room < @grid.room(at, other) { return true }
   }
 
   false

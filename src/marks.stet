@@ -1,7 +1,7 @@
 // Finds a place on each link for its diamond or its number.
 import ./geometry { Point, Rect, Segment, point }
+import ./roads { Road }
 import ./routes { Route }
-import ./stress { Edge }
 import ./svg
 
 part bypasses
@@ -14,42 +14,75 @@ const least_room = 6.0
 
 const square_size = 48.0
 
-// The radius of the circle around a link's number. A diamond fits in that of the number 1.
-pub fn radius(support: Int) -> F64 { 6.0 + 3.0 * F64("{support}".size) }
+// `crowded_count` is the number of marks that another link still runs under.
+pub data Placement { roads: List<Road>, crowded_count: Int }
 
-// Takes a route and a support for each edge.
-pub fn place(boxes: [Rect], edges: [Edge], found: [Route], supports: [Size]) -> List<Point> {
-  require found.size == edges.size, supports.size == edges.size
-
-  lines = found.map(route => as_drawn(route))
-  grid = Grid.of(lines)
-  var taken = List<Rect>()
-  for own, line in lines {
-    ends = [boxes[edges[own].0], boxes[edges[own].1]]
-    center = clearest(
-      choices(line, ends),
-      at => grid.room(at, own),
-      at => {
-        area = area_at(at, supports[own])
-        not ends.any(box => box.overlaps(area)) and not taken.any(mark => mark.overlaps(area))
-      },
-    )
-    taken.push(area_at(center, supports[own]))
-  }
-
-  taken.map(area => area.center)
+// Returns the roads in the same order, each with its mark in place, and some bent to make room.
+pub fn place(boxes: [Rect], take roads: List<Road>) -> Placement {
+  var page = Page.of(boxes, roads)
+  page.place_marks()
+  page.make_room()
+  Placement { crowded_count: page.count_crowded(), roads: take page.roads }
 }
 
-// Counts the marks that another link runs under. Takes a route, a place and a support for each
-// link.
-pub fn count_crowded(found: [Route], places: [Point], supports: [Size]) -> Int {
-  require places.size == found.size, supports.size == found.size
+// All that's on the map. `grid` has the lines of all the roads, and the first `marked_count` of
+// them have their marks in place. Here a link is known by its position in `roads`.
+type Page { boxes: [Rect], roads: List<Road>, grid: Grid, marked_count: Size = 0 }
 
-  grid = Grid.of(found.map(route => as_drawn(route)))
+fn Page.of(boxes: [Rect], take roads: List<Road>) -> Page {
+  var grid = Grid { pieces: Map() }
+  for link, road in roads { grid.add(link, as_drawn(road.route)) }
+
+  Page { boxes, roads, grid }
+}
+
+fn Page.place_marks(edit self) {
+  for own in 0..@roads.size {
+    @roads[own].mark.center = @best_place(as_drawn(@roads[own].route), own)
+    @marked_count += 1
+  }
+}
+
+// Of the free places on this line for the link `own`, returns the first with ample room, or else
+// the roomiest. If none is free, it's the middle.
+fn Page.best_place(self, line: Route, own: Size) -> Point {
+  ends = @ends(own)
+  places = choices(line, ends)
+  var best = places[0], most_room = -1.0
+  for at in places {
+    room = @grid.room(at, own)
+    if room <= most_room or not @is_free(at, own, ends) { continue }
+    if room >= ample_room { return at }
+    best = at
+    most_room = room
+  }
+
+  best
+}
+
+// The boxes that the link joins.
+fn Page.ends(self, own: Size) -> [Rect; 2] {
+  edge = @roads[own].edge
+  [@boxes[edge.0], @boxes[edge.1]]
+}
+
+// There, the mark of the link `own` would overlap none of these boxes, and no other mark.
+fn Page.is_free(self, at: Point, own: Size, boxes: [Rect]) -> Bool {
+  area = Rect { ..@roads[own].mark, center: at }
+  if boxes.any(box => box.overlaps(area)) { return false }
+  for other, road in @roads[..@marked_count] {
+    if other != own and road.mark.overlaps(area) { return false }
+  }
+
+  true
+}
+
+// Counts the marks that another link runs under.
+fn Page.count_crowded(self) -> Int {
   var count = 0
-  for own, at in places {
-    reach = if supports[own] == 1 { least_room } else { radius(supports[own]) }
-    if grid.has_link_within(reach, at, own) { count += 1 }
+  for own, road in @roads {
+    reach = if road.support == 1 { least_room } else { road.mark.half.x }
+    if @grid.has_link_within(reach, road.mark.center, own) { count += 1 }
   }
 
   count
@@ -57,28 +90,10 @@ pub fn count_crowded(found: [Route], places: [Point], supports: [Size]) -> Int {
 
 fn as_drawn(route: Route) -> Route { Route { points: svg.along_bent_line(route.points) } }
 
-fn area_at(center: Point, support: Int) -> Rect {
-  Rect { center, half: point(radius(support), radius(support)) }
-}
-
 // Returns places all along the link's visible part. A few that are near its middle come first.
 fn choices(line: Route, ends: [Rect]) -> List<Point> {
   visible = line.steps(2.0).filter(at => not ends.any(box => box.holds(at)))
   [5, 4, 6, 3, 7, 2, 8].map(tenths => visible[visible.size * tenths / 10]) + visible
-}
-
-// Of the places that are free, returns the first with ample room, or else the roomiest.
-fn clearest(places: [Point], room_at: fn(Point) -> F64, is_free: fn(Point) -> Bool) -> Point {
-  var best = places[0], most_room = -1.0
-  for at in places {
-    room = room_at(at)
-    if room <= most_room or not is_free(at) { continue }
-    if room >= ample_room { return at }
-    best = at
-    most_room = room
-  }
-
-  best
 }
 
 // For each square of the page, the pieces of links that come within `ample_room` of it.
@@ -90,13 +105,6 @@ fn square_at(at: Point) -> (Int, Int) { (square_number(at.x), square_number(at.y
 
 fn square_number(coordinate: F64) -> Int {
   (coordinate / square_size).floor().to_int() else panic("a link's points are finite")
-}
-
-fn Grid.of(lines: [Route]) -> Grid {
-  var grid = Grid { pieces: Map() }
-  for link, line in lines { grid.add(link, line) }
-
-  grid
 }
 
 fn Grid.add(edit self, link: Size, line: Route) {

@@ -1,12 +1,24 @@
-// Takes each link's corners and support, and puts a small box at each of its ends.
+// Takes each link's corners and support. Each has two meanings of its own.
+fn roads_along(links: [(List<Point>, Size)]) -> List<Road> {
+  List.filled_by(links.size, at => {
+    Road((Size(2 * at), Size(2 * at + 1)), links[at].1, Route { points: links[at].0 })
+  })
+}
+
+// Puts a small box at each end of each link, and bends none.
 fn placed(links: [(List<Point>, Size)]) -> List<Point> {
   ends = links.flat_map(((corners, _)) => [corners[0], corners[corners.size - 1]])
-  place(
-    ends.map(center => Rect { center, half: point(0.0, 0.0) }),
-    List.filled_by(links.size, at => (Size(2 * at), Size(2 * at + 1))),
-    links.map(((points, _)) => Route { points }),
-    links.map(((_, support)) => support),
-  )
+  boxes = ends.map(center => Rect { center, half: point(0.0, 0.0) })
+  var page = Page.of(boxes, roads_along(links))
+  page.place_marks()
+  page.roads.map(road => road.mark.center)
+}
+
+// Takes a place for each link's mark.
+fn crowded_count(links: [(List<Point>, Size)], places: [Point]) -> Int {
+  var marked = roads_along(links)
+  for at, edit road in marked { road.mark.center = places[at] }
+  Page.of([], marked).count_crowded()
 }
 
 const level: List<Point> = [point(0.0, 0.0), point(200.0, 0.0)]
@@ -39,18 +51,14 @@ test "a mark is crowded if another link runs under it, wherever it is and howeve
   side = each(-1.0, 1.0)
   for x in 0..100 {
     for (gap, expected) in [(0.0, 1), (reach - 0.5, 1), (reach + 0.5, 0)] {
-      found: List<Route> = [Route { points: level }, Route { points: upright(F64(x) + side * gap) }]
-      expect count_crowded(found, [point(F64(x), 0.0), found[1].points[1]], [support, 1])
+      other = upright(F64(x) + side * gap)
+      expect crowded_count([(level, support), (other, 1)], [point(F64(x), 0.0), other[1]])
         == expected
     }
   }
 }
 
 test "a mark that lies on several other links counts once" {
-  found = [level, upright(99.0), upright(101.0)].map(points => Route { points })
-  expect count_crowded(
-    found,
-    [point(100.0, 0.0), point(99.0, 300.0), point(101.0, 400.0)],
-    [1, 1, 1],
-  ) == 3
+  links = [level, upright(99.0), upright(101.0)].map(corners => (corners, Size(1)))
+  expect crowded_count(links, [point(100.0, 0.0), point(99.0, 300.0), point(101.0, 400.0)]) == 3
 }

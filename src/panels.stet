@@ -7,11 +7,11 @@ import ./direction
 import ./geometry { Point, point }
 import ./legend
 import ./lexicon { Language, Meaning }
-import ./marks
 import ./outlines { Outline }
 import ./patches { Link }
 import ./regions { Region }
 import ./report
+import ./roads
 import ./svg { Picture, includes, number }
 import ./tags { Tag }
 
@@ -47,9 +47,9 @@ pub fn overview(atlas: Atlas) -> Picture {
   supports = atlas.roads.map((link, road) => {
     evidence = atlas.network.candidates[link]
     if evidence.only_language() is none {
-      badge(road.mark, evidence.support())
+      badge(road.mark.center, evidence.support())
     } else {
-      link_mark(road.mark, is_filled: true)
+      link_mark(road.mark.center, is_filled: true)
     }
   })
 
@@ -114,7 +114,7 @@ fn common_map(atlas: Atlas, is_covered: fn(Meaning) -> Bool, word_tags: [Html]) 
 fn diamonds(atlas: Atlas, language: Language) -> Html {
   svg.stack(atlas.roads.filter_map((link, road) => {
     only = try atlas.network.candidates[link].only_language()
-    link_mark(road.mark, is_filled: only == language)
+    link_mark(road.mark.center, is_filled: only == language)
   }))
 }
 
@@ -193,7 +193,7 @@ fn link_line(atlas: Atlas, link: Link) -> Html {
 
 fn badge(at: Point, support: Int) -> Html {
   """
-    <circle cx="{number(at.x)}" cy="{number(at.y)}" r="{number(marks.radius(support))}" fill="white" stroke="{link_color}"/>
+    <circle cx="{number(at.x)}" cy="{number(at.y)}" r="{number(roads.mark_radius(support))}" fill="white" stroke="{link_color}"/>
     <text class="support" x="{number(at.x)}" y="{number(at.y + 4.0)}" font-size="11" text-anchor="middle" fill="{ink}">{support}</text>
 
     """

@@ -41,7 +41,7 @@ test "each diamond is drawn at the place that its link has for it" (seed: u64) {
     marks = lines_with(panel.file(), "mark")
     expect marks.size == lone.size
     for at, link in lone {
-      place = atlas.roads[link].mark
+      place = atlas.roads[link].mark.center
       expect marks[at].contains("d=\"M{number(place.x)},{number(place.y)} ")
     }
   }

@@ -31,7 +31,7 @@ pub data Tag { text: Text, area: Rect }
 pub fn place(atlas: Atlas, names: [Text], outlines: [Outline]) -> List<Tag> {
   require names.size == outlines.size
 
-  marks = atlas.roads.map((_, road) => Rect { center: road.mark, half: point(5.0, 5.0) })
+  marks = atlas.roads.map((_, road) => Rect { ..road.mark, half: point(5.0, 5.0) })
   links = atlas.roads.values().flat_map(road => road.route.segments())
   borders = outlines.map(outline => Border {
     extent: Rect.around(outline.outer.points),
