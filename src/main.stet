@@ -5,11 +5,11 @@ import io
 import system
 import ./atlas { Atlas }
 import ./cells
+import ./common_map
 import ./lexicon { Lexicon }
 import ./named_links { Pair }
 import ./network { Network }
 import ./overwrites
-import ./panels
 import ./reader { Reading }
 import ./report
 import ./saving { Destinations }
@@ -155,7 +155,7 @@ claim before Atlas.new(lexicon, inferred, sifted) { is_map_of_input(lexicon, inf
 claim before Atlas.new(_, _, _) { not Atlas.new called }
 
 claim before saving.save(_, picture) {
-  any Atlas.new(_, _, _) returned atlas { panels.shows_map(picture.body, atlas) }
+  any Atlas.new(_, _, _) returned atlas { common_map.shows_map(picture.body, atlas) }
 }
 
 // Rule 8: the sheet is only saved where it was found to destroy nothing.

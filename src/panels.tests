@@ -1,4 +1,5 @@
 import ./samples
+import ./shapes { faint_ink, link_color }
 
 fn atlas_for(rows: Str, min_need: Int? = none) -> Atlas {
   samples.atlas_for("language,word,meanings\n{rows}", min_need)

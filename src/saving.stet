@@ -1,6 +1,7 @@
 // Saves the pictures that were asked for.
 import io
 import ./atlas { Atlas }
+import ./common_map
 import ./file_names
 import ./panels
 import ./sheet
@@ -30,7 +31,7 @@ fn save_panels(folder: Path, atlas: Atlas) {
 }
 
 fn save_sheet(path: Path, atlas: Atlas) {
-  claim before save(_, picture) { panels.shows_map(picture.body, atlas) }
+  claim before save(_, picture) { common_map.shows_map(picture.body, atlas) }
   claim before save(_, picture) {
     svg.includes(picture.body, panels.overview(atlas).body)
       and every language in 0..atlas.lexicon.languages.size {
