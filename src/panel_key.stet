@@ -58,7 +58,7 @@ fn line(symbol: Symbol, y: F64) -> Html {
 
 fn outline_line(y: F64, text: Str) -> Html {
   square = "M{number(page_margin - 0.7)},{number(y - 6.7)} l13.5,0 0,13.5 -13.5,0z"
-  "{shapes.dotted_outline("key", square, shapes.muted_ink, "a patch")}{note(point(page_margin + 20.0, y), text)}"
+  "{shapes.outline("key", square, :dotted, shapes.muted_ink, "a patch")}{note(point(page_margin + 20.0, y), text)}"
 }
 
 fn diamond_line(y: F64, text: Str, is_filled: Bool) -> Html {

@@ -82,11 +82,8 @@ fn diamonds(atlas: Atlas, language: Language) -> Html {
 
 fn word_outline(region: Region, outline: Outline) -> Html {
   path = ([outline.outer] + outline.holes).map(ring => svg.polygon(ring.points)).join("")
-  if region.is_split {
-    shapes.dotted_outline("word", path, region.color, region.name)
-  } else {
-    shapes.solid_outline("word", path, region.color, region.name)
-  }
+  stroke: shapes.Stroke = if region.is_split { :dotted } else { :solid }
+  shapes.outline("word", path, stroke, region.color, region.name)
 }
 
 fn heading(atlas: Atlas, title: Str, subtitle: Str) -> Html {

@@ -21,17 +21,16 @@ pub fn note(at: Point, text: Str) -> Html {
     """
 }
 
-pub fn solid_outline(class: Str, path: Str, color: Str, title: Str) -> Html {
-  """
-    <path class="{class}" d="{path}" fill="{color}" fill-opacity="0.1" fill-rule="evenodd" stroke="{color}" stroke-width="1.7" stroke-linejoin="round"><title>{title}</title></path>
-
-    """
+// The dots are round, so that a dotted outline can't be taken for a dashed link. An attribute
+// that's none is left out.
+pub table Stroke | width: Str | corners: Str? | ends: Str? | dashes: Str? {
+  solid          | "1.7"      | "round"       | none       | none
+  dotted         | "2.2"      | none          | "round"    | "0.1 4.4"
 }
 
-// Its dots are round, so that it can't be taken for a dashed link.
-pub fn dotted_outline(class: Str, path: Str, color: Str, title: Str) -> Html {
+pub fn outline(class: Str, path: Str, stroke: Stroke, color: Str, title: Str) -> Html {
   """
-    <path class="{class}" d="{path}" fill="{color}" fill-opacity="0.1" fill-rule="evenodd" stroke="{color}" stroke-width="2.2" stroke-linecap="round" stroke-dasharray="0.1 4.4"><title>{title}</title></path>
+    <path class="{class}" d="{path}" fill="{color}" fill-opacity="0.1" fill-rule="evenodd" stroke="{color}" stroke-width="{stroke.width}" stroke-linejoin="{stroke.corners}" stroke-linecap="{stroke.ends}" stroke-dasharray="{stroke.dashes}"><title>{title}</title></path>
 
     """
 }
@@ -40,11 +39,24 @@ pub fn dotted_outline(class: Str, path: Str, color: Str, title: Str) -> Html {
 // text of its own, since a viewer that lacks `paint-order` would paint a stroke over the letters.
 pub fn word_tag(tag: Tag, color: Str) -> Html {
   area = tag.area
-  (x, y, size) = (number(area.center.x), number(area.center.y + 4.3), number(tags.font_size))
-  rim: Html = "<text x=\"{x}\" y=\"{y}\" font-size=\"{size}\" font-weight=\"bold\" text-anchor=\"middle\" fill=\"{color}\" stroke=\"{color}\" stroke-width=\"3\" stroke-linejoin=\"round\">{tag.text}</text>"
+  rim = tag_text(tag, color, is_rim: true)
+  letters = tag_text(tag, "white", is_rim: false)
   """
-    <g class="tag"><rect x="{number(area.low().x)}" y="{number(area.low().y)}" width="{number(area.size().x)}" height="{number(area.size().y)}" rx="{number(area.half.y)}" fill="{color}"/>{rim}<text x="{x}" y="{y}" font-size="{size}" font-weight="bold" text-anchor="middle" fill="white">{tag.text}</text></g>
+    <g class="tag"><rect x="{number(area.low().x)}" y="{number(area.low().y)}" width="{number(area.size().x)}" height="{number(area.size().y)}" rx="{number(area.half.y)}" fill="{color}"/>{rim}{letters}</g>
 
+    """
+}
+
+fn tag_text(tag: Tag, color: Str, is_rim: Bool) -> Html {
+  at = tag.area.center
+  (stroke, width, corners): (Str?, Str?, Str?) = if is_rim {
+    (color, "3", "round")
+  } else {
+    (none, none, none)
+  }
+
+  """
+    <text x="{number(at.x)}" y="{number(at.y + 4.3)}" font-size="{number(tags.font_size)}" font-weight="bold" text-anchor="middle" fill="{color}" stroke="{stroke}" stroke-width="{width}" stroke-linejoin="{corners}">{tag.text}</text>
     """
 }
 
