@@ -6,13 +6,11 @@ import ./direction
 import ./geometry { point }
 import ./legend
 import ./lexicon { Language }
-import ./outlines { Outline }
+import ./overlay { Figure, Overlay }
 import ./panel_key
-import ./regions { Region }
 import ./report
 import ./shapes { ink }
 import ./svg { Picture, number }
-import ./tags
 
 pub const map_title = "Shared meanings"
 
@@ -46,23 +44,17 @@ pub fn for_language(atlas: Atlas, language: Language) -> Picture {
   claim shows_map(result.body, atlas)
 
   title = direction.marked(atlas.lexicon.languages[language])
-  words = atlas.lexicon.words.filter(word => word.language == language)
-  covered = Set.of(words.flat_map(word => word.meanings))
-  coverage = "{covered.size} of {atlas.boxes.size.with_noun("meaning", "meanings")}"
-
-  groups = regions.group(words, meanings => atlas.patches_of(meanings))
-  all = regions.of(groups)
-  traced = all.map(region => outlines.around(atlas, region.meanings, region.padding))
-  placed = tags.place(atlas, all.map(region => region.name), traced)
-  word_tags = List.filled_by(all.size, at => shapes.word_tag(placed[at], all[at].color))
-  map = common_map.draw(atlas, meaning => covered.has(meaning), word_tags)
-  glossary = legend.draw(atlas, groups, atlas.frame.high().y)
-  has_split_word = all.any(region => region.is_split)
+  overlay = Overlay.of(atlas, language)
+  coverage = "{overlay.covered.size} of {atlas.boxes.size.with_noun("meaning", "meanings")}"
+  word_tags = overlay.figures.map(figure => shapes.word_tag(figure.tag, figure.region.color))
+  map = common_map.draw(atlas, meaning => overlay.covered.has(meaning), word_tags)
+  glossary = legend.draw(atlas, overlay.groups, atlas.frame.high().y)
+  has_split_word = overlay.figures.any(figure => figure.region.is_split)
   key = panel_key.for_language(atlas, language, has_split_word, top: glossary.bottom + 16.0)
   body = svg.stack([
-    heading(atlas, title, "{words.size.with_noun("word", "words")} for {coverage}"),
+    heading(atlas, title, "{overlay.word_count.with_noun("word", "words")} for {coverage}"),
     // The largest go first, so that they lie under the ones that they contain.
-    svg.stack(List.filled_by(all.size, at => word_outline(all[at], traced[at])).reversed()),
+    svg.stack(overlay.figures.map(figure => word_outline(figure)).reversed()),
     map,
     // The diamonds go on top, since a tag may find no place that's clear of them.
     diamonds(atlas, language),
@@ -80,7 +72,8 @@ fn diamonds(atlas: Atlas, language: Language) -> Html {
   }))
 }
 
-fn word_outline(region: Region, outline: Outline) -> Html {
+fn word_outline(figure: Figure) -> Html {
+  Figure { region, outline, .. } = figure
   path = ([outline.outer] + outline.holes).map(ring => svg.polygon(ring.points)).join("")
   stroke: shapes.Stroke = if region.is_split { :dotted } else { :solid }
   shapes.outline("word", path, stroke, region.color, region.name)

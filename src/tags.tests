@@ -1,14 +1,10 @@
-import ./regions
+import ./overlay { Overlay }
 import ./samples
 
 const trees: Str = embed "../examples/trees.csv"
 
-fn tags_for(atlas: Atlas, language: Int) -> List<(Tag, Outline)> {
-  words = atlas.lexicon.words.filter(word => word.language == language)
-  all = regions.of(regions.group(words, meanings => atlas.patches_of(meanings)))
-  traced = all.map(region => outlines.around(atlas, region.meanings, region.padding))
-  placed = place(atlas, all.map(region => region.name), traced)
-  List.filled_by(placed.size, at => (placed[at], traced[at]))
+fn tags_for(atlas: Atlas, language: Size) -> List<(Tag, Outline)> {
+  Overlay.of(atlas, language).figures.map(figure => (figure.tag, figure.outline))
 }
 
 test "a tag touches its own outline, and stays on the page" (seed: u64) {
