@@ -40,6 +40,12 @@ pub fn mended(take lines: List<Text>) -> List<Text> {
   lines
 }
 
+// Cuts marked text short, with "…". The cut may drop the end of a name that runs right to left, so
+// what's left is mended as a line of its own.
+pub fn truncated(text: Str, max_columns: Size) -> Text {
+  mended([unicode.truncate(text, max_columns)])[0]
+}
+
 fn is_right_to_left(name: Str) -> Bool {
   name.chars.first_where(c => unicode.is_letter(c)) is some(first) and runs_left(first)
 }
@@ -56,3 +62,5 @@ expect joined(["-\u{5d0}", "1"], ", ") == "\u{202b}-\u{5d0}\u{202c}, \u{200e}1\u
 
 expect mended(["a \u{202b}b", "c", "d\u{202c} e"])
   == ["a \u{202b}b\u{202c}", "\u{202b}c\u{202c}", "\u{202b}d\u{202c} e"]
+
+expect truncated("\u{202b}abcd\u{202c}", 3) == "\u{202b}ab…\u{202c}"

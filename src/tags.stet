@@ -1,5 +1,4 @@
 // Hangs each word's name on its outline, where it hides the least.
-import unicode
 import ./atlas { Atlas }
 import ./direction
 import ./geometry { Point, Rect, Segment, point }
@@ -31,42 +30,68 @@ pub data Tag { text: Text, area: Rect }
 pub fn place(atlas: Atlas, names: [Text], outlines: [Outline]) -> List<Tag> {
   require names.size == outlines.size
 
-  marks = atlas.roads.map((_, road) => Rect { ..road.mark, half: point(5.0, 5.0) })
-  links = atlas.roads.values().flat_map(road => road.route.segments())
   borders = outlines.map(outline => Border {
     extent: Rect.around(outline.outer.points),
     sides: outline.outer.sides(),
   })
 
-  var texts = marks, tags = List<Tag>()
+  var obstacles = Obstacles.on(atlas), tags = List<Tag>()
   for at, outline in outlines {
-    text = direction.mended([unicode.truncate(names[at], max_columns)])[0]
-    half = point(max(lettering.bold_width(text, font_size) / 2.0 + 5.0, radius), radius)
-
-    // Letters that run past the label need room too.
-    reach = half + point(lettering.overrun(text, font_size) / 2.0, 0.0)
+    label = Label.of(names[at])
 
     // Only what's near can be in the way.
-    near = borders[at].extent.grown(2.0 * reach.x)
-    near_boxes = atlas.boxes.filter(box => box.overlaps(near))
-    near_texts = texts.filter(rect => rect.overlaps(near))
-    near_links = links.filter(link => link.hits(near))
-    var choices = spots(outline, half, Rect { ..atlas.frame, half: atlas.frame.half - reach })
-    for edit spot in choices {
-      room = Rect { ..spot.area, half: reach }.grown(breathing_room)
-      label_room = spot.area.grown(breathing_room)
-      met = near_boxes.filter(box => box.overlaps(room))
-      spot.cost += met.sum(box => if box.overlaps(label_room) { meaning_cost } else { text_cost })
-      spot.cost += text_cost * F64(near_texts.count(rect => rect.overlaps(room)))
-      spot.cost += link_cost * F64(near_links.count(link => link.hits(room)))
-    }
+    near = obstacles.within(borders[at].extent.grown(2.0 * label.reach.x))
+    limits = Rect { ..atlas.frame, half: atlas.frame.half - label.reach }
+    var choices = spots(outline, label.half, limits)
+    for edit spot in choices { near.add_costs(edit spot, label) }
 
     area = cheapest(choices, borders, own: at)
-    texts.push(Rect { ..area, half: reach })
-    tags.push(Tag { text, area })
+    obstacles.texts.push(label.letters_at(area.center))
+    tags.push(Tag { text: label.text, area })
   }
 
   tags
+}
+
+// A tag that has no place yet. `half` is half the size of its colored label, and `reach` is half of
+// the room that its letters may take, which is more if they're wide.
+data Label { text: Text, half: Point, reach: Point }
+
+fn Label.of(name: Str) -> Label {
+  text = direction.truncated(name, max_columns)
+  half = point(max(lettering.bold_width(text, font_size) / 2.0 + 5.0, radius), radius)
+  Label { text, half, reach: half + point(lettering.overrun(text, font_size) / 2.0, 0.0) }
+}
+
+fn Label.letters_at(self, center: Point) -> Rect { Rect { center, half: @reach } }
+
+// What a tag shouldn't cover, apart from outlines. `texts` has the links' marks and earlier tags.
+data Obstacles { boxes: List<Rect>, texts: List<Rect>, links: List<Segment> }
+
+fn Obstacles.on(atlas: Atlas) -> Obstacles {
+  Obstacles {
+    boxes: atlas.boxes,
+    texts: atlas.roads.map((_, road) => Rect { ..road.mark, half: point(5.0, 5.0) }),
+    links: atlas.roads.values().flat_map(road => road.route.segments()),
+  }
+}
+
+fn Obstacles.within(self, area: Rect) -> Obstacles {
+  Obstacles {
+    boxes: @boxes.filter(box => box.overlaps(area)),
+    texts: @texts.filter(rect => rect.overlaps(area)),
+    links: @links.filter(link => link.hits(area)),
+  }
+}
+
+// Adds the cost of what the label would cover at this spot.
+fn Obstacles.add_costs(self, edit spot: Spot, label: Label) {
+  room = label.letters_at(spot.area.center).grown(breathing_room)
+  label_room = spot.area.grown(breathing_room)
+  met = @boxes.filter(box => box.overlaps(room))
+  spot.cost += met.sum(box => if box.overlaps(label_room) { meaning_cost } else { text_cost })
+  spot.cost += text_cost * F64(@texts.count(rect => rect.overlaps(room)))
+  spot.cost += link_cost * F64(@links.count(link => link.hits(room)))
 }
 
 data Border { extent: Rect, sides: List<Segment> }
