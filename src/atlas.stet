@@ -100,7 +100,7 @@ fn road_for(link: Link, network: Network, boxes: [Rect]) -> Road {
 }
 
 fn name_lines(name: Str) -> List<Text> {
-  direction.mended(lettering.wrap(direction.marked(name), name_size, max_name_width))
+  direction.balanced(lettering.wrap(direction.directed(name), name_size, max_name_width))
 }
 
 fn box_size(lines: [Text]) -> Point {

@@ -35,13 +35,13 @@ fn link_line(atlas: Atlas, link: Link) -> Html {
   evidence = atlas.network.candidates[link]
   share = F64(evidence.support() - 1) / F64(atlas.lexicon.languages.size)
   (dashes, support) = match evidence.only_language() {
-    some(language) => ("5 4", "only {direction.marked(atlas.lexicon.languages[language])}")
+    some(language) => ("5 4", "only {direction.directed(atlas.lexicon.languages[language])}")
     none => ("none", "{evidence.support()} languages")
   }
 
   ends: List<Text> = [atlas.lexicon.meanings[link.low], atlas.lexicon.meanings[link.high]]
-  fence = direction.fence_for(ends + [support])
-  title = "{direction.joined(ends, " – ")}: {direction.marked(support, fence)}"
+  insulator = direction.insulator_for(ends + [support])
+  title = "{direction.joined(ends, " – ")}: {direction.directed(support, insulator)}"
   """
     <path class="link" d="{svg.bent_line(atlas.roads[link].route.points)}" fill="none" stroke="{link_color}" stroke-width="{number(1.3 + 3.0 * share.sqrt())}" stroke-dasharray="{dashes}"><title>{title}</title></path>
 
@@ -70,6 +70,6 @@ fn placed_meaning(atlas: Atlas, meaning: Meaning) -> Html {
   }
 
   """
-    <title>{direction.marked(atlas.lexicon.meanings[meaning])}</title><rect x="{number(box.low().x)}" y="{number(box.low().y)}" width="{number(box.size().x)}" height="{number(box.size().y)}" rx="{number(corner_radius)}" fill="white"/>{lines}
+    <title>{direction.directed(atlas.lexicon.meanings[meaning])}</title><rect x="{number(box.low().x)}" y="{number(box.low().y)}" width="{number(box.size().x)}" height="{number(box.size().y)}" rx="{number(corner_radius)}" fill="white"/>{lines}
     """
 }

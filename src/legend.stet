@@ -1,4 +1,4 @@
-// Lists a language's words below its map, each with its meanings.
+// The legend lists a language's words below its map, each with its meanings.
 import markup
 import unicode
 import ./atlas { Atlas, line_height, page_margin }
@@ -18,7 +18,7 @@ pub data Legend { body: Html, bottom: F64 }
 
 data Line { text: Text, color: Text, weight: Text }
 
-pub fn draw(atlas: Atlas, groups: [Synonyms], top: F64) -> Legend {
+pub fn Legend.of(atlas: Atlas, groups: [Synonyms], top: F64) -> Legend {
   entries = groups
     .sorted_by(group => unicode.name_key(group.forms.join(", ")))
     .map(group => entry(atlas, group))
@@ -51,7 +51,7 @@ pub fn draw(atlas: Atlas, groups: [Synonyms], top: F64) -> Legend {
 
 fn entry(atlas: Atlas, group: Synonyms) -> List<Line> {
   names = group.patches.map(patch => patch.map(meaning => atlas.lexicon.meanings[meaning]))
-  direction.mended(wrap(group.name()))
+  direction.balanced(wrap(group.name()))
       .map(text => Line { text, color: group.color, weight: "bold" })
     + gloss(names).map(text => Line { text, color: gloss_color, weight: "normal" })
 }
@@ -67,16 +67,16 @@ fn gloss(patches: [List<Text>]) -> List<Text> {
     }
   }
 
-  direction.mended(lines)
+  direction.balanced(lines)
 }
 
 fn punctuated(patches: [List<Text>]) -> List<Text> {
-  fence = direction.fence_for(patches.flat_map(patch => patch))
+  insulator = direction.insulator_for(patches.flat_map(patch => patch))
   var items = List<Text>()
   for place, patch in patches {
-    ending = if place + 1 < patches.size { " |{fence}" } else { "" }
+    ending = if place + 1 < patches.size { " |{insulator}" } else { "" }
     for at, meaning in patch {
-      name = direction.marked(meaning, fence)
+      name = direction.directed(meaning, insulator)
       items.push(if at + 1 < patch.size { "{name};" } else { "{name}{ending}" })
     }
   }

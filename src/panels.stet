@@ -4,7 +4,7 @@ import ./atlas { Atlas, notice_size, page_margin, title_size }
 import ./common_map { shows_map }
 import ./direction
 import ./geometry { point }
-import ./legend
+import ./legend { Legend }
 import ./lexicon { Language }
 import ./overlay { Figure, Overlay }
 import ./panel_key
@@ -19,12 +19,12 @@ pub fn overview(atlas: Atlas) -> Picture {
   claim shows_map(result.body, atlas)
 
   map = common_map.draw(atlas, _ => true, word_tags: [])
-  supports = atlas.roads.map((link, road) => {
+  marks = atlas.roads.map((link, road) => {
     evidence = atlas.network.candidates[link]
     if evidence.only_language() is none {
-      shapes.badge(road.mark.center, evidence.support())
+      shapes.support_number(road.mark.center, evidence.support())
     } else {
-      shapes.link_mark(road.mark.center, is_filled: true)
+      shapes.rimmed_diamond(road.mark.center, is_filled: true)
     }
   })
 
@@ -32,7 +32,7 @@ pub fn overview(atlas: Atlas) -> Picture {
   body = svg.stack([
     heading(atlas, map_title, report.summary(atlas.lexicon, atlas.roads.size)),
     map,
-    svg.stack(supports),
+    svg.stack(marks),
     key.body,
   ])
 
@@ -43,14 +43,14 @@ pub fn overview(atlas: Atlas) -> Picture {
 pub fn for_language(atlas: Atlas, language: Language) -> Picture {
   claim shows_map(result.body, atlas)
 
-  title = direction.marked(atlas.lexicon.languages[language])
+  title = direction.directed(atlas.lexicon.languages[language])
   overlay = Overlay.of(atlas, language)
   coverage = "{overlay.covered.size} of {atlas.boxes.size.with_noun("meaning", "meanings")}"
   word_tags = overlay.figures.map(figure => shapes.word_tag(figure.tag, figure.region.color))
   map = common_map.draw(atlas, meaning => overlay.covered.has(meaning), word_tags)
-  glossary = legend.draw(atlas, overlay.groups, atlas.frame.high().y)
+  legend = Legend.of(atlas, overlay.groups, atlas.frame.high().y)
   has_split_word = overlay.figures.any(figure => figure.region.is_split)
-  key = panel_key.for_language(atlas, language, has_split_word, top: glossary.bottom + 16.0)
+  key = panel_key.for_language(atlas, language, has_split_word, top: legend.bottom + 16.0)
   body = svg.stack([
     heading(atlas, title, "{overlay.word_count.with_noun("word", "words")} for {coverage}"),
     // The largest go first, so that they lie under the ones that they contain.
@@ -58,7 +58,7 @@ pub fn for_language(atlas: Atlas, language: Language) -> Picture {
     map,
     // The diamonds go on top, since a tag may find no place that's clear of them.
     diamonds(atlas, language),
-    glossary.body,
+    legend.body,
     key.body,
   ])
 
@@ -68,7 +68,7 @@ pub fn for_language(atlas: Atlas, language: Language) -> Picture {
 fn diamonds(atlas: Atlas, language: Language) -> Html {
   svg.stack(atlas.roads.filter_map((link, road) => {
     only = try atlas.network.candidates[link].only_language()
-    shapes.link_mark(road.mark.center, is_filled: only == language)
+    shapes.rimmed_diamond(road.mark.center, is_filled: only == language)
   }))
 }
 

@@ -31,19 +31,19 @@ test "every panel has the same meanings and links in the same places" (seed: u64
 test "a mark is filled only in the panel of the link's one language" {
   atlas = atlas_for("A,x,a;b\nA,y,a;b\nB,x,b;c\nC,x,b;c")
   language = each(0..3)
-  marks = lines_with(for_language(atlas, language).file(), "mark")
-  expect marks.size == 1 and marks[0].contains("fill=\"white\"") == (language != 0)
+  diamonds = lines_with(for_language(atlas, language).file(), "mark")
+  expect diamonds.size == 1 and diamonds[0].contains("fill=\"white\"") == (language != 0)
 }
 
 test "each diamond is drawn at the place that its link has for it" (seed: u64) {
   atlas = samples.atlas_for(samples.random_list(seed))
   lone = atlas.roads.keys().filter(link => atlas.network.candidates[link].support() == 1)
   for panel in [overview(atlas), for_language(atlas, 0)] {
-    marks = lines_with(panel.file(), "mark")
-    expect marks.size == lone.size
+    diamonds = lines_with(panel.file(), "mark")
+    expect diamonds.size == lone.size
     for at, link in lone {
       place = atlas.roads[link].mark.center
-      expect marks[at].contains("d=\"M{number(place.x)},{number(place.y)} ")
+      expect diamonds[at].contains("d=\"M{number(place.x)},{number(place.y)} ")
     }
   }
 }
@@ -53,8 +53,8 @@ test "a diamond is drawn over a tag that has nowhere else to go" {
     meanings => "A,a rather long word for {meanings.replace(";", "")},{meanings}"
   )
   file = for_language(atlas_for(rows.join("\n")), 0).file()
-  (_, after_first_mark) = file.cut_text("class=\"mark\"")
-  expect after_first_mark is some(rest) and not rest.contains("<rect")
+  (_, after_first_diamond) = file.cut_text("class=\"mark\"")
+  expect after_first_diamond is some(rest) and not rest.contains("<rect")
 }
 
 test "only a link that one language supports is dashed" {

@@ -10,7 +10,7 @@ pub const muted_ink = "#6b727a"
 pub const faint_ink = "#a4aab1"
 pub const link_color = "#7d858e"
 
-const mark_color = "#c2181f"
+const diamond_color = "#c2181f"
 const note_size = 12.0
 
 // `at` is the middle of the text's left edge.
@@ -60,7 +60,7 @@ fn tag_text(tag: Tag, color: Str, is_rim: Bool) -> Html {
     """
 }
 
-pub fn badge(at: Point, support: Int) -> Html {
+pub fn support_number(at: Point, support: Int) -> Html {
   """
     <circle cx="{number(at.x)}" cy="{number(at.y)}" r="{number(roads.mark_radius(support))}" fill="white" stroke="{link_color}"/>
     <text class="support" x="{number(at.x)}" y="{number(at.y + 4.0)}" font-size="11" text-anchor="middle" fill="{ink}">{support}</text>
@@ -69,7 +69,7 @@ pub fn badge(at: Point, support: Int) -> Html {
 }
 
 // A white rim sets the diamond off from whatever is under it.
-pub fn link_mark(at: Point, is_filled: Bool) -> Html {
+pub fn rimmed_diamond(at: Point, is_filled: Bool) -> Html {
   """
     <path d="{diamond_path(at)}" fill="none" stroke="white" stroke-width="4"/>
     {diamond("mark", at, is_filled)}
@@ -77,9 +77,9 @@ pub fn link_mark(at: Point, is_filled: Bool) -> Html {
 }
 
 pub fn diamond(class: Str, at: Point, is_filled: Bool) -> Html {
-  fill = if is_filled { mark_color } else { "white" }
+  fill = if is_filled { diamond_color } else { "white" }
   """
-    <path class="{class}" d="{diamond_path(at)}" fill="{fill}" stroke="{mark_color}" stroke-width="1.5"/>
+    <path class="{class}" d="{diamond_path(at)}" fill="{fill}" stroke="{diamond_color}" stroke-width="1.5"/>
 
     """
 }

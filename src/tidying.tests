@@ -28,11 +28,11 @@ test "no invisible character changes a plainly written row, or fills a blank cel
 
 test "marks for direction and line breaks change no name in any script" {
   name = each("עץ", "شجرة", "ไม้", "tre\u{301}", "木")
-  mark = each(
+  hint = each(
     "\u{200e}\u{200f}\u{61c}\u{202b}\u{202c}\u{2068}\u{2069}\u{ad}\u{200b}\u{2060}\u{feff}".char_list()
   )
-  marked = name.char_list().map(c => "{c}{mark}").join("")
-  expect parse("{header}{marked},{marked},{marked}") == parse("{header}{name},{name},{name}")
+  hinted = name.char_list().map(c => "{c}{hint}").join("")
+  expect parse("{header}{hinted},{hinted},{hinted}") == parse("{header}{name},{name},{name}")
 }
 
 test "the invisible characters that shape a script's letters are part of a word" {

@@ -5,12 +5,12 @@ It leaves out isolates, overrides and pairs of brackets.
 import itertools
 import unicodedata
 
-MARKS = "\u200e\u200f\u202a\u202b\u202c"
+CONTROLS = "\u200e\u200f\u202a\u202b\u202c"
 KNOWN_KINDS = {"L", "R", "AL", "EN", "AN", "ES", "CS", "NSM", "WS", "ON"}
 
 
-def unmarked(text):
-    return "".join(c for c in text if c not in MARKS)
+def without_controls(text):
+    return "".join(c for c in text if c not in CONTROLS)
 
 
 def resolved(kinds, start, end, own):
@@ -42,7 +42,7 @@ def resolved(kinds, start, end, own):
 
 
 def order(line, is_right_to_left=False):
-    """Returns the positions in `unmarked(line)`, from left to right."""
+    """Returns the positions in `without_controls(line)`, from left to right."""
     stack, chars = [int(is_right_to_left)], []
     for c in line:
         kind = unicodedata.bidirectional(c)
@@ -63,7 +63,7 @@ def order(line, is_right_to_left=False):
         levels += [(level + steps[kind], c) for kind, (_, _, c) in zip(kinds, run)]
 
     places = itertools.count()
-    shown = [(level, None if c in MARKS else next(places)) for level, c in levels]
+    shown = [(level, None if c in CONTROLS else next(places)) for level, c in levels]
     for least in range(max(level for level, _ in shown), 0, -1):
         groups = itertools.groupby(shown, lambda char: char[0] >= least)
         shown = [char for is_turned, run in groups for char in list(run)[:: -1 if is_turned else 1]]

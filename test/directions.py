@@ -8,7 +8,7 @@ import xml.etree.ElementTree as ET
 
 import program
 import seeds
-from bidi import order, unmarked
+from bidi import order, without_controls
 from drawing import SVG, Panel, title
 
 # Hebrew, Arabic with a tatweel, Syriac, Thaana, N'Ko, a presentation form, Phoenician and Adlam.
@@ -18,7 +18,7 @@ SIGNS = "-=*.?!1\u0661"
 BETWEEN_NAMES = r"(, |; | \| | – |: only |: )"
 
 
-def is_right_to_left(name):
+def starts_right_to_left(name):
     return unicodedata.bidirectional(next(filter(str.isalpha, name), "a")) != "L"
 
 
@@ -32,16 +32,16 @@ def new_name(rng, is_plain):
 
 def check_lines(lines, whole=None):
     """The lines are one text that was wrapped, or else one line is the start of `whole`."""
-    whole = unmarked(whole or " ".join(lines))
+    whole = without_controls(whole or " ".join(lines))
     parts = re.split(BETWEEN_NAMES, whole)
     owners = [at for at, part in enumerate(parts) for _ in part]
     start = 0
     for line in lines:
-        text, shown = unmarked(line), order(line)
+        text, shown = without_controls(line), order(line)
         for owner, places in itertools.groupby(range(len(text)), lambda at: owners[start + at]):
             first, *_, last = 2 * list(places)
             if owner % 2 == 0:
-                alone = [first + at for at in order(text[first : last + 1], is_right_to_left(parts[owner]))]
+                alone = [first + at for at in order(text[first : last + 1], starts_right_to_left(parts[owner]))]
                 assert shown[shown.index(alone[0]) :][: len(alone)] == alone, f"{parts[owner]!a} is out of order in {line!a}"
 
         # No name has strayed to the wrong side of a bar between patches.
@@ -58,9 +58,9 @@ def check_panel(root):
     for group in panel.of_class("meaning"):
         check_lines([line.text for line in group.findall(SVG + "text")])
     for path, tag in zip(reversed(panel.of_class("word")), panel.of_class("tag"), strict=True):
-        name = unmarked(title(path))
+        name = without_controls(title(path))
         for line in tag.findall(SVG + "text"):
-            assert unmarked(line.text) == (name if len(name) <= 24 else name[:23] + "…"), ascii(name)
+            assert without_controls(line.text) == (name if len(name) <= 24 else name[:23] + "…"), ascii(name)
             check_lines([line.text], name)
     for legend in panel.of_class("legend"):
         for _, lines in itertools.groupby(legend, lambda line: line.get("font-weight")):
@@ -74,13 +74,13 @@ def check(seed):
     stock = [";".join(rng.sample(meanings, rng.randint(1, 4))) for _ in range(4)]
     rows = [f"{rng.choice(languages)},{new_name(rng, is_plain)},{rng.choice(stock)}" for _ in range(10)]
     printed, _, files = program.draw(rows, *rng.choice([[], ["--min-need", "2"]]))
-    assert unmarked(printed) == printed
+    assert without_controls(printed) == printed
     del files["sheet.svg"]  # It has the panels' own markup, as rules.py checks.
     lines = [line for file in files.values() for line in check_panel(ET.fromstring(file))]
 
     # Plain names need no help, so they stay in the order that a viewer would put them in.
     if is_plain:
-        assert all(order(line) == order(unmarked(line)) for line in lines if "…" not in line and "|" not in line)
+        assert all(order(line) == order(without_controls(line)) for line in lines if "…" not in line and "|" not in line)
 
 
 seeds.check_each(check, range(200))
