@@ -3,7 +3,7 @@
 // if the map would have them all anyway.
 import ./evidence { Candidates, cites_covering_words, covers }
 import ./lexicon { Meaning, Word }
-import ./patches { Link, Patches, is_connected, is_joined }
+import ./patches { Link, Leaders, is_connected, is_joined }
 
 part proofs/network
 
@@ -28,8 +28,8 @@ pub spec fn is_network_of(network: Network, words: [Word]) -> Bool {
     and cites_covering_words(network.candidates, words)
 }
 
-// Rule 13: no named link gave way to another. Even with all of them on the map, some word would
-// fall apart without any one of the others.
+// Rule 13: each link that wasn't named would still be needed with all the named ones on the map.
+// That doesn't say that the named ones stay.
 pub spec fn favors(links: Set<Link>, words: [Word], named: [Link]) -> Bool {
   every link in links {
     if not named.has(link) {
@@ -136,24 +136,24 @@ fn add_greedily(
   }
 
   var links = first
-  var found = words.map(word => patches.find(links, word.meanings))
+  var leaders = words.map(word => patches.find_leaders(links, word.meanings))
   var gains = ranked.map(link => candidates[link].words.size)
   while gains.max() is some(best) and best > 0 {
-    invariant are_sound(links, words, found), are_settled(links, words, ranked, gains)
+    invariant are_sound(links, words, leaders), are_settled(links, words, ranked, gains)
     invariant links.has_all(first)
     invariant every link in links {
       (first.has(link) or ranked.has(link)) and link.low < link.high
     }
 
     for at, link in ranked {
-      invariant are_sound(links, words, found), are_settled(links, words, ranked, gains)
+      invariant are_sound(links, words, leaders), are_settled(links, words, ranked, gains)
       invariant links.has_all(first)
       invariant every each in links {
         (first.has(each) or ranked.has(each)) and each.low < each.high
       }
 
       if gains[at] < best { continue }
-      helped = candidates[link].words.keys().filter(word => are_apart(found[word], link))
+      helped = candidates[link].words.keys().filter(word => are_apart(leaders[word], link))
       if helped.size < best {
         prove if helped.size == 0 { is_settled(links, words, link) }
         gains[at] = helped.size
@@ -166,9 +166,9 @@ fn add_greedily(
       proof adding_settles(before, links, words, link)
       gains[at] = 0
       for word in helped {
-        invariant are_sound(links, words, found)
+        invariant are_sound(links, words, leaders)
 
-        found[word] = patches.find(links, words[word].meanings)
+        leaders[word] = patches.find_leaders(links, words[word].meanings)
       }
     }
   }
@@ -177,7 +177,9 @@ fn add_greedily(
   links
 }
 
-fn are_apart(found: Patches, link: Link) -> Bool { found.get(link.low) != found.get(link.high) }
+fn are_apart(leaders: Leaders, link: Link) -> Bool {
+  leaders.get(link.low) != leaders.get(link.high)
+}
 
 // Tries the links with the least support first. One pass is enough, because removing a link can't
 // make another one spare.

@@ -64,54 +64,54 @@ pub spec fn reaches(
 }
 
 // For each of a word's meanings, its leader: the one that stands for its patch.
-pub type Patches = Map<Meaning, Meaning>
+pub type Leaders = Map<Meaning, Meaning>
 
-pub fn find(links: Set<Link>, word: [Meaning]) -> Patches {
+pub fn find_leaders(links: Set<Link>, word: [Meaning]) -> Leaders {
   claim every from in word {
     every to in word {
       (result.get(from) == result.get(to)) == is_joined(links, word, from, to)
     }
   }
 
-  var patches = Patches()
+  var leaders = Leaders()
   for meaning in word {
     proof joins_itself(links, word, meaning)
-    patches[meaning] = meaning
+    leaders[meaning] = meaning
   }
 
   for i, a in word {
     // A path leads from each meaning to its leader, so two with the same leader are joined.
-    invariant leads_to_leaders(links, word, patches)
+    invariant leads_to_leaders(links, word, leaders)
 
     for j in 0..i {
       invariant every x in 0..i {
-        every y in 0..x { agrees(links, patches, word[x], word[y]) }
+        every y in 0..x { agrees(links, leaders, word[x], word[y]) }
       }
 
-      invariant every y in 0..j { agrees(links, patches, a, word[y]) }
+      invariant every y in 0..j { agrees(links, leaders, a, word[y]) }
 
       b = word[j]
       if links.has(Link.between(a, b)) {
         proof link_joins(links, word, a, b)
-        spec before = patches
-        merge(edit patches, a, b)
-        proof merging_keeps_leaders(links, word, before, patches, a, b)
+        spec before = leaders
+        merge(edit leaders, a, b)
+        proof merging_keeps_leaders(links, word, before, leaders, a, b)
       }
     }
   }
 
-  proof patches_are_exact(links, word, patches)
-  patches
+  proof patches_are_exact(links, word, leaders)
+  leaders
 }
 
-fn merge(edit patches: Patches, a: Meaning, b: Meaning) {
-  require patches.has(a), patches.has(b)
-  claim is_merged(old patches, patches, a, b)
+fn merge(edit leaders: Leaders, a: Meaning, b: Meaning) {
+  require leaders.has(a), leaders.has(b)
+  claim is_merged(old leaders, leaders, a, b)
 
-  kept = patches[a]
-  lost = patches[b]
+  kept = leaders[a]
+  lost = leaders[b]
   if kept == lost { return }
-  for _, edit leader in patches {
+  for _, edit leader in leaders {
     if leader == lost { leader = kept }
   }
 }
@@ -119,8 +119,8 @@ fn merge(edit patches: Patches, a: Meaning, b: Meaning) {
 pub fn is_one_patch(links: Set<Link>, word: [Meaning]) -> Bool {
   claim result == is_connected(links, word)
 
-  patches = find(links, word)
-  word.all(meaning => patches.get(meaning) == patches.get(word[0]))
+  leaders = find_leaders(links, word)
+  word.all(meaning => leaders.get(meaning) == leaders.get(word[0]))
 }
 
 // The meanings of one patch.
@@ -130,7 +130,7 @@ pub type Patch = List<Meaning>
 pub fn list(links: Set<Link>, word: [Meaning]) -> List<Patch> {
   claim (result.size > 1) == not is_connected(links, word)
 
-  leaders = find(links, word)
+  leaders = find_leaders(links, word)
   groups = word.group_by(meaning => leaders[meaning])
   prove every leader, patch in groups { word.has(patch[0]) and leaders[patch[0]] == leader }
   prove if groups.size > 1 {
@@ -147,7 +147,7 @@ pub fn list(links: Set<Link>, word: [Meaning]) -> List<Patch> {
 }
 
 // Whether the word's other links lead from one end of this link to the other. It stops at the first
-// way that it finds, so it's much quicker than `find`.
+// way that it finds, so it's much quicker than `find_leaders`.
 pub fn has_detour(links: Set<Link>, word: [Meaning], link: Link) -> Bool {
   proved require link.low < link.high, word.has(link.low), word.has(link.high)
   claim result == reaches(links, [link], word, link.low, link.high)

@@ -13,9 +13,9 @@ test "a meaning that the word doesn't cover is no bridge" {
 test "a word with one meaning needs no links" { expect is_one_patch(Set(), [7]) }
 
 test "meanings share a patch only if links join them" {
-  patches = find(links_of([(0, 3), (1, 2)]), [0, 1, 2, 3, 4])
-  expect patches[0] == patches[3] and patches[1] == patches[2]
-  expect Set.of(patches.values()).size == 3
+  leaders = find_leaders(links_of([(0, 3), (1, 2)]), [0, 1, 2, 3, 4])
+  expect leaders[0] == leaders[3] and leaders[1] == leaders[2]
+  expect Set.of(leaders.values()).size == 3
 }
 
 test "patches are listed in the order of their first meanings" {

@@ -1,12 +1,12 @@
 // Why the network connects every word, and has no link to spare.
 part of network
 
-// The patches that were found may be out of date, but never show a path that isn't there.
-spec fn are_sound(links: Set<Link>, words: [Word], found: [Patches]) -> Bool {
-  found.size == words.size and every at in 0..words.size {
+// The leaders that were found may be out of date, but never show a path that isn't there.
+spec fn are_sound(links: Set<Link>, words: [Word], leaders: [Leaders]) -> Bool {
+  leaders.size == words.size and every at in 0..words.size {
     every a in words[at].meanings {
       every b in words[at].meanings {
-        if found[at].get(a) == found[at].get(b) { is_joined(links, words[at].meanings, a, b) }
+        if leaders[at].get(a) == leaders[at].get(b) { is_joined(links, words[at].meanings, a, b) }
       }
     }
   }

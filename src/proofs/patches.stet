@@ -1,17 +1,17 @@
 // The facts about paths that the proofs of patches and of the network rest on.
 part of patches
 
-spec fn leads_to_leaders(links: Set<Link>, word: [Meaning], patches: Patches) -> Bool {
+spec fn leads_to_leaders(links: Set<Link>, word: [Meaning], leaders: Leaders) -> Bool {
   every m: Meaning {
-    if patches.has(m) { is_joined(links, word, m, patches[m]) }
+    if leaders.has(m) { is_joined(links, word, m, leaders[m]) }
   }
 }
 
-spec fn agrees(links: Set<Link>, patches: Patches, a: Meaning, b: Meaning) -> Bool {
-  if links.has(Link.between(a, b)) { patches.get(a) == patches.get(b) }
+spec fn agrees(links: Set<Link>, leaders: Leaders, a: Meaning, b: Meaning) -> Bool {
+  if links.has(Link.between(a, b)) { leaders.get(a) == leaders.get(b) }
 }
 
-spec fn is_merged(before: Patches, after: Patches, a: Meaning, b: Meaning) -> Bool {
+spec fn is_merged(before: Leaders, after: Leaders, a: Meaning, b: Meaning) -> Bool {
   every m: Meaning {
     after.get(m) == if before.get(m) == before.get(b) { before.get(a) } else { before.get(m) }
   }
@@ -63,8 +63,8 @@ proof fn joins_through(links: Set<Link>, word: [Meaning], a: Meaning, b: Meaning
 proof fn merging_keeps_leaders(
   links: Set<Link>,
   word: [Meaning],
-  before: Patches,
-  after: Patches,
+  before: Leaders,
+  after: Leaders,
   a: Meaning,
   b: Meaning,
 ) {
@@ -82,46 +82,46 @@ proof fn merging_keeps_leaders(
 proof fn path_stays_in_patch(
   links: Set<Link>,
   word: [Meaning],
-  patches: Patches,
+  leaders: Leaders,
   path: [Meaning],
   steps: Int,
 ) {
   require is_path(links, word, path), 0 <= steps < path.size
   require every a in word {
-    every b in word { agrees(links, patches, a, b) }
+    every b in word { agrees(links, leaders, a, b) }
   }
 
-  claim patches.get(path[0]) == patches.get(path[steps])
+  claim leaders.get(path[0]) == leaders.get(path[steps])
 
-  if steps > 0 { path_stays_in_patch(links, word, patches, path, steps - 1) }
+  if steps > 0 { path_stays_in_patch(links, word, leaders, path, steps - 1) }
 }
 
-proof fn patches_are_exact(links: Set<Link>, word: [Meaning], patches: Patches) {
-  require every m in word { patches.has(m) }
-  require leads_to_leaders(links, word, patches)
+proof fn patches_are_exact(links: Set<Link>, word: [Meaning], leaders: Leaders) {
+  require every m in word { leaders.has(m) }
+  require leads_to_leaders(links, word, leaders)
   require every x in 0..word.size {
-    every y in 0..x { agrees(links, patches, word[x], word[y]) }
+    every y in 0..x { agrees(links, leaders, word[x], word[y]) }
   }
 
   claim every a in word {
     every b in word {
-      (patches.get(a) == patches.get(b)) == is_joined(links, word, a, b)
+      (leaders.get(a) == leaders.get(b)) == is_joined(links, word, a, b)
     }
   }
 
   prove every walk: Walk {
     if is_path(links, word, walk.path) {
-      patches.get(walk.path[0]) == patches.get(walk.path[walk.path.size - 1])
+      leaders.get(walk.path[0]) == leaders.get(walk.path[walk.path.size - 1])
     }
   } by {
-    path_stays_in_patch(links, word, patches, walk.path, walk.path.size - 1)
+    path_stays_in_patch(links, word, leaders, walk.path, walk.path.size - 1)
   }
 
   prove every a: Meaning, b: Meaning {
-    if patches.has(a) and patches.get(a) == patches.get(b) { is_joined(links, word, a, b) }
+    if leaders.has(a) and leaders.get(a) == leaders.get(b) { is_joined(links, word, a, b) }
   } by {
-    joins_backward(links, word, b, patches[b])
-    joins_through(links, word, a, patches[a], b)
+    joins_backward(links, word, b, leaders[b])
+    joins_through(links, word, a, leaders[a], b)
   }
 }
 
