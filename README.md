@@ -60,8 +60,8 @@ any order, and may have others:
     German,Holz,wood; firewood
 
 Semicolons separate a word's meanings, or each meaning can have its own row. A word that's listed
-twice in a language is one word, so homonyms need different spellings, such as `bank 1` and `bank
-2`.
+twice in a language is one word, so homonyms need different spellings. You might write `bank 1`
+and `bank 2`.
 
 Where no word is known, write `?` or a dash. A row whose word is made only of `?`, `-`, `–` and `—`
 is skipped, even if its language or meanings are blank, and one warning counts such rows. `Ø`, `0`,
